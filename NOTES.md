@@ -1,0 +1,16 @@
+# Notes
+
+## Open questions about the spec
+SPEC.md leaves the processor to be invented. These choices are the ones that the owner might want otherwise.
+- **What if a block instruction overwrites itself?** It's fetched again for every byte, as the Z80's LDIR is, so the new bytes take effect at once. Otherwise its result would depend on when interrupts came.
+- **Who handles a fault?** The program that imports the package, and not the emulated one. The run stops, and can be continued.
+- **Is "scan" a sixth instruction?** It's taken to be the same as "search".
+
+## Rules that must always hold
+1. Overlapping blocks give exactly what handling one byte at a time would, in either direction.
+2. An interrupted instruction resumes without repeating or skipping a byte, from nothing but its registers.
+3. A fault leaves the pointers at the first byte that couldn't be handled, with the remaining count exact.
+4. A program never reads or changes memory that's protected against that.
+5. Cycles are exact: an interrupt is taken at the same byte and cycle as it would be without bulk operations, and none is lost.
+6. Pausing a run and continuing it changes nothing.
+7. No program bytes can crash the emulator, or keep it running past its cycle limit.
