@@ -1,0 +1,102 @@
+// The processor's memory: its bytes, and what a program may do with each of them.
+
+pub const address_count = 1 << 32
+
+pub type MemorySize = Int where 0 <= it <= address_count
+
+// What a program may do with a byte. It can run any byte that it can read.
+pub type Access = no_access | read_only | read_write
+
+pub type Use = fetch | read | write
+
+pub table Access.allows(self, use: Use) -> Bool {
+  :read_write | _               => true
+  :read_only  | :fetch or :read => true
+  _           | _               => false
+}
+
+// The addresses from start up to but not including end, which all have the same access.
+pub data Region { start: MemorySize, end: MemorySize, access: Access }
+
+// The host named some bytes that the memory doesn't have.
+pub data OutOfRange { address: u32, size: Size, memory_size: MemorySize }
+
+pub OutOfRange is Shown {
+  fn text(self) -> Text {
+    "{@size} bytes at address {@address} don't fit in a memory of {@memory_size}"
+  }
+}
+
+// An access that holds from this address up to the next boundary, or the end of the memory.
+type Boundary { address: u32, access: Access }
+
+// The boundaries are in order, the first is at 0, and each one changes the access.
+pub type Memory { contents: List<u8>, boundaries: List<Boundary> }
+  where contents.size <= address_count
+
+// Makes a memory of zeros, all of which may be read and written.
+pub fn Memory.new(size: MemorySize) -> Memory {
+  Memory {
+    contents: List.filled(size, u8(0)),
+    boundaries: [Boundary { address: 0, access: :read_write }],
+  }
+}
+
+// All of the bytes, for the host to read or edit. Protection only applies to the program.
+pub fn Memory.bytes(self) -> edit [u8] { @contents[..] }
+
+// Copies data in for the host, whatever the protection.
+pub fn Memory.write(edit self, address: u32, data: [u8]) fails OutOfRange {
+  end = @end_of(address, data.size)
+  @contents[address..end].copy_from(data)
+}
+
+// Sets the access of some bytes, which can start and end anywhere.
+pub fn Memory.protect(edit self, address: u32, size: Size, access: Access) fails OutOfRange {
+  end = @end_of(address, size)
+  if size == 0 { return }
+  joins_previous = address > 0 and @region_at(address - 1).access == access
+  following = if end < @contents.size { @region_at(u32(end)).access } else { access }
+
+  first = @boundaries.partition_point(boundary => boundary.address < address)
+  @boundaries.remove_range(first, @boundaries.partition_point(boundary => boundary.address <= end))
+  if following != access {
+    @boundaries.insert(first, Boundary { address: u32(end), access: following })
+  }
+
+  if not joins_previous { @boundaries.insert(first, Boundary { address, access }) }
+}
+
+// Returns the region that an address is in. What's past the end of the memory is one region.
+pub fn Memory.region_at(self, address: u32) -> Region {
+  if address >= @contents.size {
+    return Region { start: @contents.size, end: address_count, access: :no_access }
+  }
+
+  next = @boundaries.partition_point(boundary => boundary.address <= address)
+  boundary = @boundaries[next - 1]
+  end = if next < @boundaries.size { Int(@boundaries[next].address) } else { @contents.size }
+  Region { start: boundary.address, end, access: boundary.access }
+}
+
+// Returns the first of some bytes that a program can't use, if there is one. Addresses wrap.
+pub fn Memory.first_refused(self, address: u32, size: Size, use: Use) -> u32? {
+  var done = 0
+  while done < size {
+    at = address +% u32.wrap(done)
+    region = @region_at(at)
+    if not region.access.allows(use) { return at }
+    done += region.end - at
+  }
+
+  none
+}
+
+fn Memory.end_of(self, address: u32, size: Size) -> MemorySize fails OutOfRange {
+  end = Int(address) + size
+  if end > @contents.size {
+    fail OutOfRange { address, size, memory_size: @contents.size }
+  }
+
+  end
+}
