@@ -3,6 +3,7 @@
 
 pub module
 
+import ./instructions
 import ./memory
 
 pub type Access = memory.Access
@@ -11,3 +12,12 @@ pub type MemorySize = memory.MemorySize
 pub type OutOfRange = memory.OutOfRange
 pub type Region = memory.Region
 pub type Use = memory.Use
+
+pub type Condition = instructions.Condition
+pub type Instruction = instructions.Instruction
+pub type Operator = instructions.Operator
+pub type Register = instructions.Register
+pub type Width = instructions.Width
+
+// Returns the bytes of a program, eight for each instruction.
+pub fn assemble(program: [Instruction]) -> List<u8> { instructions.assemble(program) }

@@ -1,0 +1,112 @@
+// The instructions, and how they're written as bytes. Each takes eight:
+//
+//   1 byte   the opcode
+//   3 bytes  three register numbers, each below 16 even if the instruction doesn't use it
+//   4 bytes  a constant, lowest byte first
+
+pub const instruction_size = 8
+
+pub type Register =
+  | r0
+  | r1
+  | r2
+  | r3
+  | r4
+  | r5
+  | r6
+  | r7
+  | r8
+  | r9
+  | r10
+  | r11
+  | r12
+  | r13
+  | r14
+  | r15
+
+// The order of the cases in these types gives their opcodes.
+pub type Operator = add | subtract | bit_and | bit_or | bit_xor | shift_left | shift_right
+pub type Condition = equal | not_equal | below | not_below
+
+pub table Width | size: Size {
+  byte          | 1
+  word          | 4
+}
+
+// How far a jump goes, in instructions. A jump of 0 is to itself.
+pub type Distance = i32
+
+// A register that gets a result comes first. The address of a load or a store is its second
+// register plus its constant.
+pub type Instruction =
+  | halt
+  | set(Register, u32)
+  | add_constant(Register, Register, i32)
+  | compute(Operator, Register, Register, Register)
+  | load(Width, Register, Register, i32)
+  | store(Width, Register, Register, i32)
+  | jump(Distance)
+  | call(Register, Distance)
+  | jump_to(Register)
+  | branch(Condition, Register, Register, Distance)
+
+// Returns the bytes of a program.
+pub fn assemble(program: [Instruction]) -> List<u8> {
+  var bytes = List<u8>()
+  for instruction in program { bytes.put_le64(encode(instruction)) }
+  bytes
+}
+
+// Returns an instruction's eight bytes as one number, whose lowest byte is the opcode.
+pub fn encode(instruction: Instruction) -> u64 {
+  match instruction {
+    :halt => pack(0x01)
+    :set(to, value) => pack(0x08, to, constant: i32.wrap(value))
+    :add_constant(to, from, amount) => pack(0x09, to, from, constant: amount)
+    :compute(operator, to, left, right) => pack(0x10 + Int(operator), to, left, right)
+    :load(width, to, base, offset) => pack(0x20 + Int(width), to, base, constant: offset)
+    :store(width, from, base, offset) => pack(0x22 + Int(width), from, base, constant: offset)
+    :jump(distance) => pack(0x30, constant: distance)
+    :call(link, distance) => pack(0x31, link, constant: distance)
+    :jump_to(target) => pack(0x32, target)
+    :branch(condition, left, right, distance) => {
+      pack(0x34 + Int(condition), left, right, constant: distance)
+    }
+  }
+}
+
+fn pack(
+  opcode: Int,
+  a: Register = :r0,
+  b: Register = :r0,
+  c: Register = :r0,
+  constant: i32 = 0,
+) -> u64 {
+  require 0 <= opcode <= 0xff
+
+  low = opcode + (Int(a) << 8) + (Int(b) << 16) + (Int(c) << 24)
+  u64(low) + (u64(u32.wrap(constant)) << 32)
+}
+
+// Returns none if the bytes aren't an instruction. Fields that it doesn't use are ignored.
+pub inline fn decode(word: u64) -> Instruction? {
+  if (word & 0xf0f0_f000) != 0 { return none }
+  opcode = Int(word & 0xff)
+  a = Register.all[Int((word >> 8) & 15)]
+  b = Register.all[Int((word >> 16) & 15)]
+  c = Register.all[Int((word >> 24) & 15)]
+  constant = i32.wrap(word >> 32)
+  match opcode {
+    0x01 => :halt
+    0x08 => :set(a, u32.wrap(constant))
+    0x09 => :add_constant(a, b, constant)
+    0x10..=0x16 => :compute(Operator.all[opcode - 0x10], a, b, c)
+    0x20..=0x21 => :load(Width.all[opcode - 0x20], a, b, constant)
+    0x22..=0x23 => :store(Width.all[opcode - 0x22], a, b, constant)
+    0x30 => :jump(constant)
+    0x31 => :call(a, constant)
+    0x32 => :jump_to(a)
+    0x34..=0x37 => :branch(Condition.all[opcode - 0x34], a, b, constant)
+    else => none
+  }
+}

@@ -1,0 +1,27 @@
+test "each instruction has the bytes that the manual gives" {
+  (instruction, bytes) = each(
+    (Instruction.halt, [u8(0x01), 0, 0, 0, 0, 0, 0, 0]),
+    (:set(:r15, 0x8765_4321), [0x08, 15, 0, 0, 0x21, 0x43, 0x65, 0x87]),
+    (:add_constant(:r1, :r2, -2), [0x09, 1, 2, 0, 0xfe, 0xff, 0xff, 0xff]),
+    (:compute(:add, :r1, :r2, :r3), [0x10, 1, 2, 3, 0, 0, 0, 0]),
+    (:compute(:shift_right, :r1, :r2, :r3), [0x16, 1, 2, 3, 0, 0, 0, 0]),
+    (:load(:byte, :r1, :r2, 3), [0x20, 1, 2, 0, 3, 0, 0, 0]),
+    (:store(:word, :r1, :r2, 4), [0x23, 1, 2, 0, 4, 0, 0, 0]),
+    (:jump(2), [0x30, 0, 0, 0, 2, 0, 0, 0]),
+    (:call(:r9, 2), [0x31, 9, 0, 0, 2, 0, 0, 0]),
+    (:jump_to(:r9), [0x32, 9, 0, 0, 0, 0, 0, 0]),
+    (:branch(:below, :r1, :r2, 5), [0x36, 1, 2, 0, 5, 0, 0, 0]),
+  )
+
+  expect assemble([instruction]) == bytes
+}
+
+test "an instruction reads back as it was written" (instruction: Instruction) {
+  expect decode(encode(instruction)) == instruction
+}
+
+test "zeros, unknown opcodes and registers above 15 aren't instructions" {
+  expect decode(each(0, 0x17, 0xff, 0x1001, 0x10_0001, 0x8000_0001)) is none
+}
+
+expect decode(0xffff_ffff_0f0f_0f01) == :halt
