@@ -3,8 +3,16 @@
 
 pub module
 
+import ./fault
 import ./instructions
+import ./machine
 import ./memory
+
+pub type Cpu = machine.Cpu
+pub type Cycle = machine.Cycle
+pub type Fault = fault.Fault
+pub type Machine = machine.Machine
+pub type Stop = machine.Stop
 
 pub type Access = memory.Access
 pub type Memory = memory.Memory

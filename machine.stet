@@ -1,0 +1,129 @@
+// The processor: its state, and the loop that fetches and runs its instructions.
+
+import ./fault { Fault }
+import ./instructions { Condition, Distance, Operator, Register, Width, decode, instruction_size }
+import ./memory { Memory, MemorySize, OutOfRange, Use }
+
+// A time, in cycles since the machine started.
+pub type Cycle = Int where it >= 0
+
+pub const no_limit: Cycle = Int.max_value()
+
+// After a halt or a fault, pc is still at that instruction.
+pub type Stop = halted | paused | faulted(Fault)
+
+// Everything that the processor remembers from one step to the next.
+pub data Cpu { registers: [u32; 16] = [0; 16], pc: u32 = 0 }
+
+pub fn Cpu.get(self, register: Register) -> u32 { @registers[Int(register)] }
+
+pub fn Cpu.set(edit self, register: Register, value: u32) { @registers[Int(register)] = value }
+
+// The host may edit the cpu and the memory between runs. A copy of a Machine is a snapshot.
+pub type Machine { pub cpu: Cpu, pub memory: Memory, pub readonly cycles: Cycle }
+
+// Makes a machine that's about to run a program, which it loads at address 0.
+pub fn Machine.new(program: [u8], memory_size: MemorySize) -> Machine fails OutOfRange {
+  var memory = Memory.new(memory_size)
+  memory.write(0, program)
+  Machine { cpu: Cpu {}, memory, cycles: 0 }
+}
+
+// Runs until the program halts or faults, or else pauses when `until` cycles have passed since the
+// machine started. A step that began before then is finished. Call it again to continue.
+pub fn Machine.run(edit self, until: Cycle = no_limit) -> Stop {
+  @execute(until) catch fault { :faulted(fault) }
+}
+
+// Runs the steps that begin before the deadline.
+fn Machine.execute(edit self, deadline: Cycle) -> Stop fails Fault {
+  // Only the host can change protection, so a region that could be run stays that way in here.
+  var code_start = 0, code_end = 0
+  while @cycles < deadline {
+    pc = @cpu.pc
+    if pc % instruction_size != 0 or pc < code_start or Int(pc) + instruction_size > code_end {
+      check_access(@memory, pc, instruction_size, :fetch)
+      region = @memory.region_at(pc)
+      (code_start, code_end) = (region.start, region.end)
+    }
+
+    instruction = decode(@memory.bytes().load_le64(pc)) else fail Fault.illegal_instruction
+    var next = pc +% instruction_size, cost = 1
+    match instruction {
+      :halt => return :halted
+      :set(to, value) => @cpu.set(to, value)
+      :add_constant(to, from, amount) => @cpu.set(to, @cpu.get(from) +% u32.wrap(amount))
+      :compute(operator, to, left, right) => {
+        @cpu.set(to, compute(operator, @cpu.get(left), @cpu.get(right)))
+      }
+      :load(width, to, base, offset) => {
+        @cpu.set(to, load(@memory, width, @cpu.get(base) +% u32.wrap(offset)))
+        cost = 2
+      }
+      :store(width, from, base, offset) => {
+        store(edit @memory, width, @cpu.get(base) +% u32.wrap(offset), @cpu.get(from))
+        cost = 2
+      }
+      :jump(distance) => next = jump_target(pc, distance)
+      :call(link, distance) => {
+        @cpu.set(link, next)
+        next = jump_target(pc, distance)
+      }
+      :jump_to(target) => next = @cpu.get(target)
+      :branch(condition, left, right, distance) => {
+        if holds(condition, @cpu.get(left), @cpu.get(right)) { next = jump_target(pc, distance) }
+      }
+    }
+
+    @cpu.pc = next
+    @cycles += cost
+  }
+
+  :paused
+}
+
+fn jump_target(pc: u32, distance: Distance) -> u32 { pc +% u32.wrap(distance) *% instruction_size }
+
+fn compute(operator: Operator, left: u32, right: u32) -> u32 {
+  match operator {
+    :add => left +% right
+    :subtract => left -% right
+    :bit_and => left & right
+    :bit_or => left | right
+    :bit_xor => left ^ right
+    :shift_left => left <<% (right & 31)
+    :shift_right => left >> (right & 31)
+  }
+}
+
+fn holds(condition: Condition, left: u32, right: u32) -> Bool {
+  match condition {
+    :equal => left == right
+    :not_equal => left != right
+    :below => left < right
+    :not_below => left >= right
+  }
+}
+
+fn load(memory: Memory, width: Width, address: u32) -> u32 fails Fault {
+  check_access(memory, address, width.size, :read)
+  match width {
+    :byte => memory.bytes()[address]
+    :word => memory.bytes().load_le32(address)
+  }
+}
+
+fn store(edit memory: Memory, width: Width, address: u32, value: u32) fails Fault {
+  check_access(memory, address, width.size, :write)
+  match width {
+    :byte => memory.bytes()[address] = u8.wrap(value)
+    :word => memory.bytes().store_le32(address, value)
+  }
+}
+
+inline fn check_access(memory: Memory, address: u32, size: Size, use: Use) fails Fault {
+  require size.is_power_of_two()
+
+  if (Int(address) & (size - 1)) != 0 { fail Fault.misaligned(address) }
+  if memory.first_refused(address, size, use) is some(at) { fail Fault.protected(use, at) }
+}
