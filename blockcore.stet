@@ -29,3 +29,20 @@ pub type Width = instructions.Width
 
 // Returns the bytes of a program, eight for each instruction.
 pub fn assemble(program: [Instruction]) -> List<u8> { instructions.assemble(program) }
+
+// Why a run stopped, and the machine as it was then.
+pub data Outcome { stop: Stop, machine: Machine }
+
+// Runs a program from address 0, with an interrupt at each of the given times. To protect memory or
+// load data first, make a Machine.
+pub fn run(
+  program: [u8],
+  interrupt_times: [Cycle],
+  memory_size: MemorySize,
+  until: Cycle = machine.no_limit,
+) -> Outcome fails OutOfRange {
+  var started = Machine.new(program, memory_size)
+  for time in interrupt_times { started.interrupt_at(time) }
+  stop = started.run(until)
+  Outcome { stop, machine: started }
+}

@@ -40,6 +40,10 @@ pub type Distance = i32
 // register plus its constant.
 pub type Instruction =
   | halt
+  | enable_interrupts
+  | disable_interrupts
+  | resume
+  | swap_resume(Register)
   | set(Register, u32)
   | add_constant(Register, Register, i32)
   | compute(Operator, Register, Register, Register)
@@ -61,6 +65,10 @@ pub fn assemble(program: [Instruction]) -> List<u8> {
 pub fn encode(instruction: Instruction) -> u64 {
   match instruction {
     :halt => pack(0x01)
+    :enable_interrupts => pack(0x02)
+    :disable_interrupts => pack(0x03)
+    :resume => pack(0x04)
+    :swap_resume(register) => pack(0x05, register)
     :set(to, value) => pack(0x08, to, constant: i32.wrap(value))
     :add_constant(to, from, amount) => pack(0x09, to, from, constant: amount)
     :compute(operator, to, left, right) => pack(0x10 + Int(operator), to, left, right)
@@ -98,6 +106,10 @@ pub inline fn decode(word: u64) -> Instruction? {
   constant = i32.wrap(word >> 32)
   match opcode {
     0x01 => :halt
+    0x02 => :enable_interrupts
+    0x03 => :disable_interrupts
+    0x04 => :resume
+    0x05 => :swap_resume(a)
     0x08 => :set(a, u32.wrap(constant))
     0x09 => :add_constant(a, b, constant)
     0x10..=0x16 => :compute(Operator.all[opcode - 0x10], a, b, c)

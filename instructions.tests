@@ -1,6 +1,10 @@
 test "each instruction has the bytes that the manual gives" {
   (instruction, bytes) = each(
     (Instruction.halt, [u8(0x01), 0, 0, 0, 0, 0, 0, 0]),
+    (:enable_interrupts, [0x02, 0, 0, 0, 0, 0, 0, 0]),
+    (:disable_interrupts, [0x03, 0, 0, 0, 0, 0, 0, 0]),
+    (:resume, [0x04, 0, 0, 0, 0, 0, 0, 0]),
+    (:swap_resume(:r7), [0x05, 7, 0, 0, 0, 0, 0, 0]),
     (:set(:r15, 0x8765_4321), [0x08, 15, 0, 0, 0x21, 0x43, 0x65, 0x87]),
     (:add_constant(:r1, :r2, -2), [0x09, 1, 2, 0, 0xfe, 0xff, 0xff, 0xff]),
     (:compute(:add, :r1, :r2, :r3), [0x10, 1, 2, 3, 0, 0, 0, 0]),

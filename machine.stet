@@ -9,37 +9,81 @@ pub type Cycle = Int where it >= 0
 
 pub const no_limit: Cycle = Int.max_value()
 
+// The second instruction, so a program with a handler begins by jumping over it.
+const handler_address = 8
+
+const interrupt_cycles = 4
+
 // After a halt or a fault, pc is still at that instruction.
 pub type Stop = halted | paused | faulted(Fault)
 
 // Everything that the processor remembers from one step to the next.
-pub data Cpu { registers: [u32; 16] = [0; 16], pc: u32 = 0 }
+pub data Cpu {
+  registers: [u32; 16] = [0; 16],
+  pc: u32 = 0,
+  resume_pc: u32 = 0,  // Where the latest interrupt came.
+  interrupts_enabled: Bool = false,
+}
 
 pub fn Cpu.get(self, register: Register) -> u32 { @registers[Int(register)] }
 
 pub fn Cpu.set(edit self, register: Register, value: u32) { @registers[Int(register)] = value }
 
 // The host may edit the cpu and the memory between runs. A copy of a Machine is a snapshot.
-pub type Machine { pub cpu: Cpu, pub memory: Memory, pub readonly cycles: Cycle }
+pub type Machine {
+  pub cpu: Cpu,
+  pub memory: Memory,
+  pub readonly cycles: Cycle,
+  pub readonly interrupts_taken: Int,
+  pending: Heap<Cycle>,
+}
 
 // Makes a machine that's about to run a program, which it loads at address 0.
 pub fn Machine.new(program: [u8], memory_size: MemorySize) -> Machine fails OutOfRange {
   var memory = Memory.new(memory_size)
   memory.write(0, program)
-  Machine { cpu: Cpu {}, memory, cycles: 0 }
+  Machine { cpu: Cpu {}, memory, cycles: 0, interrupts_taken: 0, pending: Heap() }
 }
+
+// Schedules an interrupt. It's taken before the first step that would begin at that time or later
+// with interrupts enabled. Times may come in any order, and one that's repeated interrupts twice.
+pub fn Machine.interrupt_at(edit self, time: Cycle) { @pending.push(time, is_earlier) }
+
+fn is_earlier(a: Cycle, b: Cycle) -> Bool { a < b }
 
 // Runs until the program halts or faults, or else pauses when `until` cycles have passed since the
 // machine started. A step that began before then is finished. Call it again to continue.
 pub fn Machine.run(edit self, until: Cycle = no_limit) -> Stop {
-  @execute(until) catch fault { :faulted(fault) }
+  while @cycles < until {
+    due = if @cpu.interrupts_enabled { @pending.peek() else no_limit } else { no_limit }
+    if due <= @cycles {
+      @take_interrupt()
+    } else {
+      has_halted = @execute(min(due, until)) catch fault { return :faulted(fault) }
+      if has_halted { return :halted }
+    }
+  }
+
+  :paused
 }
 
-// Runs the steps that begin before the deadline.
-fn Machine.execute(edit self, deadline: Cycle) -> Stop fails Fault {
+fn Machine.take_interrupt(edit self) {
+  @pending.pop(is_earlier)
+  @cpu.resume_pc = @cpu.pc
+  @cpu.pc = handler_address
+  @cpu.interrupts_enabled = false
+  @cycles += interrupt_cycles
+  @interrupts_taken += 1
+}
+
+// Runs the steps that begin before the deadline, and returns whether the program halted. It also
+// returns once interrupts are enabled or disabled, since the deadline depends on that.
+fn Machine.execute(edit self, deadline: Cycle) -> Bool fails Fault {
+  were_enabled = @cpu.interrupts_enabled
+
   // Only the host can change protection, so a region that could be run stays that way in here.
   var code_start = 0, code_end = 0
-  while @cycles < deadline {
+  while @cycles < deadline and @cpu.interrupts_enabled == were_enabled {
     pc = @cpu.pc
     if pc % instruction_size != 0 or pc < code_start or Int(pc) + instruction_size > code_end {
       check_access(@memory, pc, instruction_size, :fetch)
@@ -50,7 +94,14 @@ fn Machine.execute(edit self, deadline: Cycle) -> Stop fails Fault {
     instruction = decode(@memory.bytes().load_le64(pc)) else fail Fault.illegal_instruction
     var next = pc +% instruction_size, cost = 1
     match instruction {
-      :halt => return :halted
+      :halt => return true
+      :enable_interrupts => @cpu.interrupts_enabled = true
+      :disable_interrupts => @cpu.interrupts_enabled = false
+      :resume => {
+        next = @cpu.resume_pc
+        @cpu.interrupts_enabled = true
+      }
+      :swap_resume(register) => swap(edit @cpu.resume_pc, edit @cpu.registers[Int(register)])
       :set(to, value) => @cpu.set(to, value)
       :add_constant(to, from, amount) => @cpu.set(to, @cpu.get(from) +% u32.wrap(amount))
       :compute(operator, to, left, right) => {
@@ -79,7 +130,7 @@ fn Machine.execute(edit self, deadline: Cycle) -> Stop fails Fault {
     @cycles += cost
   }
 
-  :paused
+  false
 }
 
 fn jump_target(pc: u32, distance: Distance) -> u32 { pc +% u32.wrap(distance) *% instruction_size }
