@@ -1,0 +1,99 @@
+// The processor as README.md describes it, one step and one byte at a time. It's slow on purpose,
+// and calls none of the package's code, so that a slip can't be in both.
+
+import blockcore { Access, Fault, Stop, Use }
+
+pub data Model {
+  bytes: List<u8>,
+  access: List<Access>,  // One for each byte.
+  pending: List<Int> = [],
+  registers: [u32; 16] = [0; 16],
+  pc: u32 = 0,
+  resume_pc: u32 = 0,
+  interrupts_enabled: Bool = false,
+  interrupts_taken: Int = 0,
+  cycles: Int = 0,
+}
+
+pub fn Model.run(edit self, until: Int) -> Stop {
+  while @cycles < until {
+    if @interrupts_enabled and @pending.find_where(time => time <= @cycles) is some(index) {
+      _ = @pending.remove(index)
+      (@resume_pc, @pc, @interrupts_enabled) = (@pc, 8, false)
+      @interrupts_taken += 1
+      @cycles += 4
+      continue
+    }
+
+    has_halted = @step() catch fault { return :faulted(fault) }
+    if has_halted { return :halted }
+  }
+
+  :paused
+}
+
+fn Model.step(edit self) -> Bool fails Fault {
+  word = @get(@pc, 8, :fetch)
+  opcode = word % 256
+  (a, b, c) = (Int(word / 0x100 % 256), Int(word / 0x1_0000 % 256), Int(word / 0x100_0000 % 256))
+  constant = u32(word / 0x1_0000_0000)
+  if a > 15 or b > 15 or c > 15 { fail Fault.illegal_instruction }
+
+  (x, y, z) = (@registers[a], @registers[b], @registers[c])
+  target = @pc +% constant *% 8
+  var next = @pc +% 8
+  match opcode {
+    0x01 => return true
+    0x02 => @interrupts_enabled = true
+    0x03 => @interrupts_enabled = false
+    0x04 => (next, @interrupts_enabled) = (@resume_pc, true)
+    0x05 => (@registers[a], @resume_pc) = (@resume_pc, x)
+    0x08 => @registers[a] = constant
+    0x09 => @registers[a] = y +% constant
+    0x10 => @registers[a] = y +% z
+    0x11 => @registers[a] = y -% z
+    0x12 => @registers[a] = y & z
+    0x13 => @registers[a] = y | z
+    0x14 => @registers[a] = y ^ z
+    0x15 => @registers[a] = y *% u32(2.pow(z % 32))
+    0x16 => @registers[a] = y / u32(2.pow(z % 32))
+    0x20 => @registers[a] = u32(@get(y +% constant, 1, :read))
+    0x21 => @registers[a] = u32(@get(y +% constant, 4, :read))
+    0x22 => @put(y +% constant, 1, x)
+    0x23 => @put(y +% constant, 4, x)
+    0x30 => next = target
+    0x31 => (@registers[a], next) = (next, target)
+    0x32 => next = x
+    0x34 => if x == y { next = target }
+    0x35 => if x != y { next = target }
+    0x36 => if x < y { next = target }
+    0x37 => if x >= y { next = target }
+    else => fail Fault.illegal_instruction
+  }
+
+  @pc = next
+  @cycles += if 0x20 <= opcode <= 0x23 { 2 } else { 1 }
+  false
+}
+
+fn Model.get(self, address: u32, size: Int, use: Use) -> u64 fails Fault {
+  @check(address, size, use)
+  var value = u64(0)
+  for i in reverse 0..size { value = value * 256 + @bytes[Int(address) + i] }
+  value
+}
+
+fn Model.put(edit self, address: u32, size: Int, value: u32) fails Fault {
+  @check(address, size, :write)
+  for i in 0..size { @bytes[Int(address) + i] = u8(value >> (8 * i) & 0xff) }
+}
+
+fn Model.check(self, address: u32, size: Int, use: Use) fails Fault {
+  if Int(address) % size != 0 { fail Fault.misaligned(address) }
+  for at in Int(address)..Int(address) + size {
+    access = @access.get(at) else Access.no_access
+    if access == :no_access or (access == :read_only and use == :write) {
+      fail Fault.protected(use, u32(at))
+    }
+  }
+}

@@ -1,0 +1,82 @@
+import blockcore { Access }
+import random { Rng }
+import ./pair { Pair }
+
+const memory_size = 1024
+
+const ordinary_opcodes: List<u8> = [
+  0x02, 0x03, 0x04, 0x05, 0x08, 0x09, 0x10, 0x11, 0x12, 0x13, 0x14, 0x15, 0x16,
+  0x20, 0x21, 0x22, 0x23, 0x30, 0x31, 0x32, 0x34, 0x35, 0x36, 0x37,
+]
+
+fn add(edit image: List<u8>, opcode: Int, a: Int = 0, b: Int = 0, c: Int = 0, constant: Int = 0) {
+  image.extend([u8(opcode), u8(a), u8(b), u8(c)])
+  image.put_le32(u32.wrap(constant))
+}
+
+fn add_ordinary(edit image: List<u8>, edit rng: Rng) {
+  opcode = ordinary_opcodes[rng.below(ordinary_opcodes.size)]
+  constant = if opcode >= 0x30 { rng.below(8) - 2 } else { rng.below(memory_size + 16) - 8 }
+  add(edit image, opcode, rng.below(4), rng.below(4), rng.below(4), constant)
+}
+
+// A handler, a program that enables interrupts, and then data.
+fn random_image(edit rng: Rng) -> List<u8> {
+  var image = List<u8>()
+  add(edit image, 0x30, constant: 3)
+  add(edit image, 0x09, 15, 15, constant: 1)
+  add(edit image, 0x04)
+  add(edit image, 0x02)
+  for _ in 0..12 { add_ordinary(edit image, edit rng) }
+  add(edit image, 0x01)
+  while image.size < memory_size { image.push(u8(rng.below(256))) }
+  image
+}
+
+// Pauses at random times, and unprotects each byte that a run faults on, as a pager would.
+fn run_to_end(edit pair: Pair, edit rng: Rng) {
+  for _ in 0..12 {
+    match pair.run(pair.machine.cycles + rng.below(600)) {
+      :paused => {}
+      :faulted(:protected(_, address)) if address < memory_size => {
+        pair.protect(address, min(1 + rng.below(40), memory_size - Int(address)), :read_write)
+      }
+      :faulted(_) | :halted => return
+    }
+  }
+}
+
+test "random programs run as they do on the model" (seed: u64) {
+  var rng = random.new(seed)
+  for _ in 0..20 {
+    var pair = Pair.new(random_image(edit rng))
+    for _ in 0..rng.below(5) {
+      start = rng.below(memory_size)
+      pair.protect(start, min(rng.below(60), memory_size - start), Access.all[rng.below(3)])
+    }
+
+    horizon = 1 + rng.below(1500)
+    for _ in 0..rng.below(12) { pair.interrupt_at(rng.below(horizon)) }
+    run_to_end(edit pair, edit rng)
+  }
+}
+
+test "any bytes run as they do on the model" (image: List<u8>, times: List<u8>) {
+  var pair = Pair.new(image)
+  for time in times { pair.interrupt_at(time) }
+  _ = pair.run(500)
+}
+
+test "every opcode means what it does on the model" {
+  for opcode in 0..256 {
+    var image = List<u8>()
+    for (register, value) in [(1, 72), (2, 80), (3, 5)] {
+      add(edit image, 0x08, register, constant: value)
+    }
+
+    add(edit image, opcode, 1, 2, 3, 4)
+    while image.size < 400 { image.push(u8(image.size % 251)) }
+    var pair = Pair.new(image)
+    _ = pair.run(100)
+  }
+}
