@@ -3,12 +3,13 @@
 
 pub module
 
+import ./cpu
 import ./fault
 import ./instructions
 import ./machine
 import ./memory
 
-pub type Cpu = machine.Cpu
+pub type Cpu = cpu.Cpu
 pub type Cycle = machine.Cycle
 pub type Fault = fault.Fault
 pub type Machine = machine.Machine
@@ -21,14 +22,39 @@ pub type OutOfRange = memory.OutOfRange
 pub type Region = memory.Region
 pub type Use = memory.Use
 
+pub type Block = instructions.Block
 pub type Condition = instructions.Condition
+pub type Direction = instructions.Direction
 pub type Instruction = instructions.Instruction
+pub type Operation = instructions.Operation
 pub type Operator = instructions.Operator
 pub type Register = instructions.Register
 pub type Width = instructions.Width
 
 // Returns the bytes of a program, eight for each instruction.
 pub fn assemble(program: [Instruction]) -> List<u8> { instructions.assemble(program) }
+
+// These make the block instructions. The three registers of each have to differ.
+
+// Copies bytes from one pointer to the other.
+pub fn move(
+  to: Register,
+  from: Register,
+  count: Register,
+  direction: Direction = :forward,
+) -> Instruction {
+  :block(Block { operation: :move, direction, pointer: to, operand: from, count })
+}
+
+// Fills bytes with the lowest byte of a value.
+pub fn pad(
+  to: Register,
+  value: Register,
+  count: Register,
+  direction: Direction = :forward,
+) -> Instruction {
+  :block(Block { operation: :pad, direction, pointer: to, operand: value, count })
+}
 
 // Why a run stopped, and the machine as it was then.
 pub data Outcome { stop: Stop, machine: Machine }

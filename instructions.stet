@@ -33,6 +33,23 @@ pub table Width | size: Size {
   word          | 4
 }
 
+pub type Direction = forward | backward
+
+// A byte takes a cycle for each time that it uses memory.
+pub table Operation | cycles_per_byte: Size | operand_advances: Bool {
+  move              | 2                     | true
+  pad               | 1                     | false
+}
+
+// A block instruction keeps all of its progress in these registers, so they have to differ.
+pub data Block {
+  operation: Operation,
+  direction: Direction,
+  pointer: Register,
+  operand: Register,
+  count: Register,
+} where pointer != operand and pointer != count and operand != count
+
 // How far a jump goes, in instructions. A jump of 0 is to itself.
 pub type Distance = i32
 
@@ -53,6 +70,7 @@ pub type Instruction =
   | call(Register, Distance)
   | jump_to(Register)
   | branch(Condition, Register, Register, Distance)
+  | block(Block)
 
 // Returns the bytes of a program.
 pub fn assemble(program: [Instruction]) -> List<u8> {
@@ -79,6 +97,10 @@ pub fn encode(instruction: Instruction) -> u64 {
     :jump_to(target) => pack(0x32, target)
     :branch(condition, left, right, distance) => {
       pack(0x34 + Int(condition), left, right, constant: distance)
+    }
+    :block(block) => {
+      opcode = 0x40 + 2 * Int(block.operation) + Int(block.direction)
+      pack(opcode, block.pointer, block.operand, block.count)
     }
   }
 }
@@ -119,6 +141,11 @@ pub inline fn decode(word: u64) -> Instruction? {
     0x31 => :call(a, constant)
     0x32 => :jump_to(a)
     0x34..=0x37 => :branch(Condition.all[opcode - 0x34], a, b, constant)
+    0x40..=0x43 if a != b and a != c and b != c => {
+      operation = Operation.all[(opcode - 0x40) / 2]
+      direction = Direction.all[opcode % 2]
+      :block(Block { operation, direction, pointer: a, operand: b, count: c })
+    }
     else => none
   }
 }

@@ -29,3 +29,8 @@ test "zeros, unknown opcodes and registers above 15 aren't instructions" {
 }
 
 expect decode(0xffff_ffff_0f0f_0f01) == :halt
+
+test "a block instruction can't name a register twice" {
+  expect decode(0x0302_0140) is some(:block(_))
+  expect decode(each(0x0301_0140, 0x0102_0140, 0x0202_0140)) is none
+}

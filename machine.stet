@@ -1,7 +1,9 @@
 // The processor: its state, and the loop that fetches and runs its instructions.
 
+import ./blocks
+import ./cpu { Cpu }
 import ./fault { Fault }
-import ./instructions { Condition, Distance, Operator, Register, Width, decode, instruction_size }
+import ./instructions { Condition, Distance, Operator, Width, decode, instruction_size }
 import ./memory { Memory, MemorySize, OutOfRange, Use }
 
 // A time, in cycles since the machine started.
@@ -16,18 +18,6 @@ const interrupt_cycles = 4
 
 // After a halt or a fault, pc is still at that instruction.
 pub type Stop = halted | paused | faulted(Fault)
-
-// Everything that the processor remembers from one step to the next.
-pub data Cpu {
-  registers: [u32; 16] = [0; 16],
-  pc: u32 = 0,
-  resume_pc: u32 = 0,  // Where the latest interrupt came.
-  interrupts_enabled: Bool = false,
-}
-
-pub fn Cpu.get(self, register: Register) -> u32 { @registers[Int(register)] }
-
-pub fn Cpu.set(edit self, register: Register, value: u32) { @registers[Int(register)] = value }
 
 // The host may edit the cpu and the memory between runs. A copy of a Machine is a snapshot.
 pub type Machine {
@@ -123,6 +113,11 @@ fn Machine.execute(edit self, deadline: Cycle) -> Bool fails Fault {
       :jump_to(target) => next = @cpu.get(target)
       :branch(condition, left, right, distance) => {
         if holds(condition, @cpu.get(left), @cpu.get(right)) { next = jump_target(pc, distance) }
+      }
+      :block(block) => {
+        progress = blocks.advance(block, edit @cpu, edit @memory, deadline - @cycles)
+        if not progress.is_finished { next = pc }
+        cost = progress.cycles
       }
     }
 

@@ -68,12 +68,42 @@ fn Model.step(edit self) -> Bool fails Fault {
     0x35 => if x != y { next = target }
     0x36 => if x < y { next = target }
     0x37 => if x >= y { next = target }
+    0x40..=0x43 => {
+      @step_block(opcode, a, b, c)
+      return false
+    }
     else => fail Fault.illegal_instruction
   }
 
   @pc = next
   @cycles += if 0x20 <= opcode <= 0x23 { 2 } else { 1 }
   false
+}
+
+fn Model.step_block(edit self, opcode: u64, a: Int, b: Int, c: Int) fails Fault {
+  if a == b or b == c or a == c { fail Fault.illegal_instruction }
+  if @registers[c] == 0 {
+    @pc = @pc +% 8
+    @cycles += 1
+    return
+  }
+
+  (x, y) = (@registers[a], @registers[b])
+  stride: u32 = if opcode % 2 == 0 { 1 } else { 0xffff_ffff }
+  match opcode {
+    0x40 | 0x41 => {
+      @put(x, 1, u32(@get(y, 1, :read)))
+      @registers[b] = y +% stride
+      @cycles += 2
+    }
+    else => {
+      @put(x, 1, y)
+      @cycles += 1
+    }
+  }
+
+  @registers[a] = x +% stride
+  @registers[c] -= 1
 }
 
 fn Model.get(self, address: u32, size: Int, use: Use) -> u64 fails Fault {

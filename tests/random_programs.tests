@@ -20,6 +20,17 @@ fn add_ordinary(edit image: List<u8>, edit rng: Rng) {
   add(edit image, opcode, rng.below(4), rng.below(4), rng.below(4), constant)
 }
 
+// The pointers are often close together, and sometimes reach the code or an end of the memory.
+fn add_block(edit image: List<u8>, edit rng: Rng) {
+  pointer = rng.below(memory_size + 8) - 4
+  operand = if rng.below(2) == 0 { pointer + rng.below(19) - 9 } else { rng.below(memory_size) }
+  count = if rng.below(20) == 0 { -1 } else { rng.below([4, 40, 400][rng.below(3)]) }
+  var registers = [1, 2, 3, 4]
+  rng.shuffle(edit registers)
+  for i, value in [pointer, operand, count] { add(edit image, 0x08, registers[i], constant: value) }
+  add(edit image, 0x40 + rng.below(4), registers[0], registers[1], registers[2])
+}
+
 // A handler, a program that enables interrupts, and then data.
 fn random_image(edit rng: Rng) -> List<u8> {
   var image = List<u8>()
@@ -27,7 +38,15 @@ fn random_image(edit rng: Rng) -> List<u8> {
   add(edit image, 0x09, 15, 15, constant: 1)
   add(edit image, 0x04)
   add(edit image, 0x02)
-  for _ in 0..12 { add_ordinary(edit image, edit rng) }
+  block_percent = [0, 80, 100, 100][rng.below(4)]
+  for _ in 0..6 {
+    if rng.below(100) < block_percent {
+      add_block(edit image, edit rng)
+    } else {
+      for _ in 0..2 { add_ordinary(edit image, edit rng) }
+    }
+  }
+
   add(edit image, 0x01)
   while image.size < memory_size { image.push(u8(rng.below(256))) }
   image

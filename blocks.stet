@@ -1,0 +1,101 @@
+// Runs block instructions.
+//
+// By definition, a block instruction handles one byte in each step, and is then fetched again. Here
+// it handles a stretch of bytes at once. A stretch ends wherever one of those steps could go
+// differently from the one before: at the deadline, at a change of protection, or at a write to the
+// instruction itself. So only its first byte can fault, and by then the registers are exact.
+
+import ./bulk
+import ./cpu { Cpu }
+import ./fault { Fault }
+import ./instructions { Block, Direction, instruction_size }
+import ./memory { Memory, Use }
+
+pub data Progress { cycles: Size, is_finished: Bool }
+
+// Takes at least one step of the block instruction at pc, and no step that would begin after the
+// cycles that are left have passed. A fault changes nothing.
+pub fn advance(block: Block, edit cpu: Cpu, edit memory: Memory, cycles_left: Int) -> Progress
+    fails Fault {
+  require cycles_left > 0
+
+  count = cpu.get(block.count)
+  if count == 0 { return Progress { cycles: 1, is_finished: true } }
+
+  cost = block.operation.cycles_per_byte
+  limit = min(Int(count), cycles_left.ceil_div(cost))
+  pointer = Cursor { address: cpu.get(block.pointer), direction: block.direction }
+  operand = cpu.get(block.operand)
+  other = Cursor { address: operand, direction: block.direction }
+  handled = match block.operation {
+    :move => move(edit memory, pointer, other, cpu.pc, limit)
+    :pad => pad(edit memory, pointer, u8.wrap(operand), cpu.pc, limit)
+  }
+
+  cpu.set(block.pointer, pointer.after(handled))
+  if block.operation.operand_advances { cpu.set(block.operand, other.after(handled)) }
+  cpu.set(block.count, count - u32(handled))
+  Progress { cycles: handled * cost, is_finished: false }
+}
+
+// Each of these handles a stretch of at most `limit` bytes, and returns how many it handled.
+
+fn move(edit memory: Memory, to: Cursor, from: Cursor, pc: u32, limit: Size) -> Size fails Fault {
+  readable = from.reach(memory, :read, limit)
+  size = to.writable_reach(memory, pc, readable)
+  match to.direction {
+    :forward => bulk.move_forward(edit memory.bytes(), to.lowest(size), from.lowest(size), size)
+    :backward => bulk.move_backward(edit memory.bytes(), to.lowest(size), from.lowest(size), size)
+  }
+
+  size
+}
+
+fn pad(edit memory: Memory, to: Cursor, value: u8, pc: u32, limit: Size) -> Size fails Fault {
+  size = to.writable_reach(memory, pc, limit)
+  start = to.lowest(size)
+  memory.bytes()[start..start + size].fill(value)
+  size
+}
+
+// The next byte of a block, and which way the rest lie.
+data Cursor { address: u32, direction: Direction }
+
+fn Cursor.after(self, size: Size) -> u32 {
+  match @direction {
+    :forward => @address +% u32.wrap(size)
+    :backward => @address -% u32.wrap(size)
+  }
+}
+
+// The lowest address among the next bytes.
+fn Cursor.lowest(self, size: Size) -> Size {
+  match @direction {
+    :forward => @address
+    :backward => Int(@address) + 1 - size
+  }
+}
+
+// How many of the next bytes, up to a limit, are in the first one's region. They never wrap around.
+fn Cursor.reach(self, memory: Memory, use: Use, limit: Size) -> Size fails Fault {
+  region = memory.region_at(@address)
+  if not region.access.allows(use) { fail Fault.protected(use, @address) }
+  match @direction {
+    :forward => min(limit, region.end - @address)
+    :backward => min(limit, Int(@address) + 1 - region.start)
+  }
+}
+
+// Like reach, but it also ends with the first byte that overwrites the instruction at pc.
+fn Cursor.writable_reach(self, memory: Memory, pc: u32, limit: Size) -> Size fails Fault {
+  @reach(memory, :write, min(limit, @bytes_until(pc, instruction_size)))
+}
+
+// How many bytes there are up to and including the first that's in a range. Addresses wrap.
+fn Cursor.bytes_until(self, start: u32, size: u32) -> Size {
+  if @address -% start < size { return 1 }
+  match @direction {
+    :forward => Int(start -% @address) + 1
+    :backward => Int(@address -% (start +% size -% 1)) + 1
+  }
+}

@@ -1,0 +1,32 @@
+// Slice operations that give the same results as handling one byte at a time. A block is always
+// given by its lowest address, whichever way it's handled.
+
+// Copies from the lowest byte up. A destination that starts inside the source is read again after
+// it's written, so it's filled with repeats of the bytes between the two.
+pub fn move_forward(edit bytes: [u8], to: Size, from: Size, size: Size) {
+  require to + size <= bytes.size, from + size <= bytes.size
+
+  if to <= from or to >= from + size { return bytes.copy_items(from, to, size) }
+
+  // Each copy doubles the repeats that the next one can read.
+  var done = 0
+  while done < size {
+    part = min(to + done - from, size - done)
+    bytes.copy_items(from, to + done, part)
+    done += part
+  }
+}
+
+// Copies from the highest byte down, and is the mirror image of move_forward.
+pub fn move_backward(edit bytes: [u8], to: Size, from: Size, size: Size) {
+  require to + size <= bytes.size, from + size <= bytes.size
+
+  if from <= to or from >= to + size { return bytes.copy_items(from, to, size) }
+
+  var left = size
+  while left > 0 {
+    part = min(from + size - (to + left), left)
+    bytes.copy_items(from + size - part, to + left - part, part)
+    left -= part
+  }
+}

@@ -1,0 +1,67 @@
+// Block instructions on small examples, whose results were worked out by hand.
+
+import blockcore { Instruction, Machine, assemble, move, pad }
+
+// A machine that's about to run an instruction at address 0 and then halt, with text at 100, and r1
+// to r3 set.
+fn machine_for(instruction: Instruction, text: Str, registers: [u32; 3]) -> Machine {
+  var machine = Machine.new(assemble([instruction, :halt]), 512)
+  machine.memory.write(100, text)
+  machine.cpu.registers[1..4].copy_from(registers)
+  machine
+}
+
+fn text_of(machine: Machine) -> Text { machine.memory.bytes()[100..108].utf8_lossy() }
+
+fn registers_of(machine: Machine) -> [u32] { machine.cpu.registers[1..4] }
+
+test "an overlapping move repeats bytes in one direction, and shifts them in the other" {
+  (direction, before, text, after) = each(
+    (blockcore.Direction.forward, [u32(103), 100, 5], "abcabcab", [u32(108), 105, 0]),
+    (:forward, [100, 103, 5], "defghfgh", [105, 108, 0]),
+    (:backward, [107, 104, 5], "abcabcde", [102, 99, 0]),
+    (:backward, [104, 107, 5], "ghfghfgh", [99, 102, 0]),
+  )
+
+  var machine = machine_for(move(:r1, :r2, :r3, direction), "abcdefgh", before)
+  expect machine.run() == :halted and machine.cycles == 5 * 2 + 1
+  expect text_of(machine) == text and registers_of(machine) == after
+}
+
+test "pad uses the lowest byte of its value" {
+  var machine = machine_for(pad(:r1, :r2, :r3, :backward), "abcdefgh", [105, 0x12e, 3])
+  expect machine.run() == :halted and machine.cycles == 3 + 1
+  expect text_of(machine) == "abc...gh" and registers_of(machine) == [102, 0x12e, 0]
+}
+
+test "a count of zero uses no memory" {
+  var machine = machine_for(move(:r1, :r2, :r3), "", [9999, 9999, 0])
+  expect machine.run() == :halted and machine.cycles == 1
+}
+
+test "a fault leaves the first byte that wasn't moved, and the move can go on from there" {
+  var machine = machine_for(move(:r1, :r2, :r3), "abcd....", [104, 100, 4])
+  machine.memory.protect(106, 1, :read_only)
+  expect machine.run() == :faulted(:protected(:write, 106)) and machine.cycles == 4
+  expect text_of(machine) == "abcdab.." and registers_of(machine) == [106, 102, 2]
+
+  // If both bytes are protected, the read is the one that's reported.
+  machine.memory.protect(102, 1, :no_access)
+  expect machine.run() == :faulted(:protected(:read, 102))
+
+  machine.memory.protect(100, 8, :read_write)
+  expect machine.run() == :halted and machine.cycles == 9 and text_of(machine) == "abcdabcd"
+}
+
+test "a pointer that goes back past address 0 wraps around, and faults there" {
+  var machine = machine_for(move(:r1, :r2, :r3, :backward), "", [200, 2, 0xffff_ffff])
+  expect machine.run() == :faulted(:protected(:read, 0xffff_ffff))
+  expect registers_of(machine) == [197, 0xffff_ffff, 0xffff_fffc]
+}
+
+test "an instruction that overwrites itself is fetched again" {
+  // Its opcode becomes that of halt.
+  var machine = machine_for(pad(:r1, :r2, :r3), "", [0, 0x01, 50])
+  expect machine.run() == :halted and machine.cpu.pc == 0
+  expect registers_of(machine) == [1, 0x01, 49]
+}
