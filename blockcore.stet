@@ -56,6 +56,28 @@ pub fn pad(
   :block(Block { operation: :pad, direction, pointer: to, operand: value, count })
 }
 
+// Passes over bytes that are equal. If two differ, it ends with the pointers at them and a count
+// that isn't 0.
+pub fn compare(
+  left: Register,
+  right: Register,
+  count: Register,
+  direction: Direction = :forward,
+) -> Instruction {
+  :block(Block { operation: :compare, direction, pointer: left, operand: right, count })
+}
+
+// Looks for the lowest byte of a value. If it's found, the pointer ends at it and the count
+// isn't 0.
+pub fn search(
+  at: Register,
+  value: Register,
+  count: Register,
+  direction: Direction = :forward,
+) -> Instruction {
+  :block(Block { operation: :search, direction, pointer: at, operand: value, count })
+}
+
 // Why a run stopped, and the machine as it was then.
 pub data Outcome { stop: Stop, machine: Machine }
 

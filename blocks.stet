@@ -27,20 +27,30 @@ pub fn advance(block: Block, edit cpu: Cpu, edit memory: Memory, cycles_left: In
   pointer = Cursor { address: cpu.get(block.pointer), direction: block.direction }
   operand = cpu.get(block.operand)
   other = Cursor { address: operand, direction: block.direction }
-  handled = match block.operation {
+  stretch = match block.operation {
     :move => move(edit memory, pointer, other, cpu.pc, limit)
     :pad => pad(edit memory, pointer, u8.wrap(operand), cpu.pc, limit)
+    :compare => compare(memory, pointer, other, limit)
+    :search => search(memory, pointer, u8.wrap(operand), limit)
   }
 
-  cpu.set(block.pointer, pointer.after(handled))
-  if block.operation.operand_advances { cpu.set(block.operand, other.after(handled)) }
-  cpu.set(block.count, count - u32(handled))
-  Progress { cycles: handled * cost, is_finished: false }
+  cpu.set(block.pointer, pointer.after(stretch.passed))
+  if block.operation.operand_advances { cpu.set(block.operand, other.after(stretch.passed)) }
+  cpu.set(block.count, count - u32(stretch.passed))
+  Progress {
+    cycles: (stretch.passed + Int(stretch.is_found)) * cost,
+    is_finished: stretch.is_found,
+  }
 }
 
-// Each of these handles a stretch of at most `limit` bytes, and returns how many it handled.
+// How many bytes the pointers passed, and whether a compare or a search then found its byte. That
+// one takes its cycles too, but isn't passed.
+data Stretch { passed: Size, is_found: Bool = false }
 
-fn move(edit memory: Memory, to: Cursor, from: Cursor, pc: u32, limit: Size) -> Size fails Fault {
+// Each of these handles a stretch of at most `limit` bytes.
+
+fn move(edit memory: Memory, to: Cursor, from: Cursor, pc: u32, limit: Size) -> Stretch
+    fails Fault {
   readable = from.reach(memory, :read, limit)
   size = to.writable_reach(memory, pc, readable)
   match to.direction {
@@ -48,14 +58,37 @@ fn move(edit memory: Memory, to: Cursor, from: Cursor, pc: u32, limit: Size) -> 
     :backward => bulk.move_backward(edit memory.bytes(), to.lowest(size), from.lowest(size), size)
   }
 
-  size
+  Stretch { passed: size }
 }
 
-fn pad(edit memory: Memory, to: Cursor, value: u8, pc: u32, limit: Size) -> Size fails Fault {
+fn pad(edit memory: Memory, to: Cursor, value: u8, pc: u32, limit: Size) -> Stretch fails Fault {
   size = to.writable_reach(memory, pc, limit)
   start = to.lowest(size)
   memory.bytes()[start..start + size].fill(value)
-  size
+  Stretch { passed: size }
+}
+
+fn compare(memory: Memory, left: Cursor, right: Cursor, limit: Size) -> Stretch fails Fault {
+  readable = left.reach(memory, :read, limit)
+  size = right.reach(memory, :read, readable)
+  (left_bytes, right_bytes) = (left.next_bytes(memory, size), right.next_bytes(memory, size))
+  passed = match left.direction {
+    :forward => left_bytes.common_prefix(right_bytes).size
+    :backward => left_bytes.common_suffix(right_bytes).size
+  }
+
+  Stretch { passed, is_found: passed < size }
+}
+
+fn search(memory: Memory, at: Cursor, value: u8, limit: Size) -> Stretch fails Fault {
+  size = at.reach(memory, :read, limit)
+  bytes = at.next_bytes(memory, size)
+  passed = match at.direction {
+    :forward => bytes.find_or_end(value)
+    :backward => if bytes.find_last(value) is some(index) { size - 1 - index } else { size }
+  }
+
+  Stretch { passed, is_found: passed < size }
 }
 
 // The next byte of a block, and which way the rest lie.
@@ -74,6 +107,13 @@ fn Cursor.lowest(self, size: Size) -> Size {
     :forward => @address
     :backward => Int(@address) + 1 - size
   }
+}
+
+fn Cursor.next_bytes(self, memory: Memory, size: Size) -> [u8] {
+  from memory
+
+  start = @lowest(size)
+  memory.bytes()[start..start + size]
 }
 
 // How many of the next bytes, up to a limit, are in the first one's region. They never wrap around.

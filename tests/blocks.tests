@@ -1,6 +1,6 @@
 // Block instructions on small examples, whose results were worked out by hand.
 
-import blockcore { Instruction, Machine, assemble, move, pad }
+import blockcore { Instruction, Machine, assemble, compare, move, pad, search }
 
 // A machine that's about to run an instruction at address 0 and then halt, with text at 100, and r1
 // to r3 set.
@@ -64,4 +64,36 @@ test "an instruction that overwrites itself is fetched again" {
   var machine = machine_for(pad(:r1, :r2, :r3), "", [0, 0x01, 50])
   expect machine.run() == :halted and machine.cpu.pc == 0
   expect registers_of(machine) == [1, 0x01, 49]
+}
+
+test "compare ends at the first bytes that differ, or with a count of 0" {
+  (direction, text, before, after, cycles) = each(
+    (blockcore.Direction.forward, "abcdabXd", [u32(100), 104, 4], [u32(102), 106, 2], 6),
+    (:backward, "abcdabXd", [103, 107, 4], [102, 106, 3], 4),
+    (:forward, "abcdabcX", [100, 104, 4], [103, 107, 1], 8),
+    (:forward, "abcdabcd", [100, 104, 4], [104, 108, 0], 9),
+  )
+
+  var machine = machine_for(compare(:r1, :r2, :r3, direction), text, before)
+  expect machine.run() == :halted and machine.cycles == cycles and registers_of(machine) == after
+}
+
+test "search ends at the nearest match, or with a count of 0" {
+  (direction, before, after, cycles) = each(
+    (blockcore.Direction.forward, [u32(100), 'c', 8], [u32(102), 'c', 6], 3),
+    (:backward, [107, 'c', 8], [106, 'c', 7], 2),
+    (:forward, [100, 'c', 2], [102, 'c', 0], 3),
+  )
+
+  var machine = machine_for(search(:r1, :r2, :r3, direction), "abcdabcd", before)
+  expect machine.run() == :halted and machine.cycles == cycles and registers_of(machine) == after
+}
+
+test "a protected byte only faults if the search gets that far" {
+  (value, stop, pointer) =
+    each((u32('c'), blockcore.Stop.halted, u32(102)), ('d', :faulted(:protected(:read, 103)), 103))
+
+  var machine = machine_for(search(:r1, :r2, :r3), "abcd", [100, value, 0xffff_ffff])
+  machine.memory.protect(103, 1, :no_access)
+  expect machine.run() == stop and machine.cpu.get(:r1) == pointer
 }

@@ -68,7 +68,7 @@ fn Model.step(edit self) -> Bool fails Fault {
     0x35 => if x != y { next = target }
     0x36 => if x < y { next = target }
     0x37 => if x >= y { next = target }
-    0x40..=0x43 => {
+    0x40..=0x47 => {
       @step_block(opcode, a, b, c)
       return false
     }
@@ -96,9 +96,28 @@ fn Model.step_block(edit self, opcode: u64, a: Int, b: Int, c: Int) fails Fault 
       @registers[b] = y +% stride
       @cycles += 2
     }
-    else => {
+    0x42 | 0x43 => {
       @put(x, 1, y)
       @cycles += 1
+    }
+    0x44 | 0x45 => {
+      left = @get(x, 1, :read)
+      right = @get(y, 1, :read)
+      @cycles += 2
+      if left != right {
+        @pc = @pc +% 8
+        return
+      }
+
+      @registers[b] = y +% stride
+    }
+    else => {
+      byte = @get(x, 1, :read)
+      @cycles += 1
+      if byte == y % 256 {
+        @pc = @pc +% 8
+        return
+      }
     }
   }
 

@@ -28,7 +28,7 @@ fn add_block(edit image: List<u8>, edit rng: Rng) {
   var registers = [1, 2, 3, 4]
   rng.shuffle(edit registers)
   for i, value in [pointer, operand, count] { add(edit image, 0x08, registers[i], constant: value) }
-  add(edit image, 0x40 + rng.below(4), registers[0], registers[1], registers[2])
+  add(edit image, 0x40 + rng.below(8), registers[0], registers[1], registers[2])
 }
 
 // A handler, a program that enables interrupts, and then data.
@@ -48,7 +48,13 @@ fn random_image(edit rng: Rng) -> List<u8> {
   }
 
   add(edit image, 0x01)
-  while image.size < memory_size { image.push(u8(rng.below(256))) }
+
+  // Data that's mostly one value lets a compare or a search go a long way.
+  spacing = [1, 10, 200][rng.below(3)]
+  while image.size < memory_size {
+    image.push(if rng.below(spacing) == 0 { u8(rng.below(256)) } else { 7 })
+  }
+
   image
 }
 
