@@ -78,6 +78,16 @@ pub fn search(
   :block(Block { operation: :search, direction, pointer: at, operand: value, count })
 }
 
+// Replaces each byte with the one at that offset from the start of a table.
+pub fn translate(
+  at: Register,
+  table_start: Register,
+  count: Register,
+  direction: Direction = :forward,
+) -> Instruction {
+  :block(Block { operation: :translate, direction, pointer: at, operand: table_start, count })
+}
+
 // Why a run stopped, and the machine as it was then.
 pub data Outcome { stop: Stop, machine: Machine }
 

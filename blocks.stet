@@ -3,13 +3,16 @@
 // By definition, a block instruction handles one byte in each step, and is then fetched again. Here
 // it handles a stretch of bytes at once. A stretch ends wherever one of those steps could go
 // differently from the one before: at the deadline, at a change of protection, or at a write to the
-// instruction itself. So only its first byte can fault, and by then the registers are exact.
+// instruction itself or its table. So only its first byte can fault, and by then the registers are
+// exact.
 
 import ./bulk
 import ./cpu { Cpu }
 import ./fault { Fault }
 import ./instructions { Block, Direction, instruction_size }
 import ./memory { Memory, Use }
+
+const table_size = 256
 
 pub data Progress { cycles: Size, is_finished: Bool }
 
@@ -32,6 +35,7 @@ pub fn advance(block: Block, edit cpu: Cpu, edit memory: Memory, cycles_left: In
     :pad => pad(edit memory, pointer, u8.wrap(operand), cpu.pc, limit)
     :compare => compare(memory, pointer, other, limit)
     :search => search(memory, pointer, u8.wrap(operand), limit)
+    :translate => translate(edit memory, pointer, operand, cpu.pc, limit)
   }
 
   cpu.set(block.pointer, pointer.after(stretch.passed))
@@ -89,6 +93,53 @@ fn search(memory: Memory, at: Cursor, value: u8, limit: Size) -> Stretch fails F
   }
 
   Stretch { passed, is_found: passed < size }
+}
+
+fn translate(edit memory: Memory, at: Cursor, table_start: u32, pc: u32, limit: Size) -> Stretch
+    fails Fault {
+  // A step reads its byte, reads that byte's entry and then writes, and faults in that order.
+  readable = at.reach(memory, :read, min(limit, at.bytes_until(table_start, table_size)))
+  lookup = Lookup.new(memory, table_start)
+  first = memory.bytes()[at.address]
+  if not lookup.is_readable[first] { fail Fault.protected(:read, table_start +% first) }
+  writable = at.writable_reach(memory, pc, readable)
+
+  size = lookup.count_translatable(at.next_bytes(memory, writable), at.direction)
+  start = at.lowest(size)
+  bulk.translate(edit memory.bytes()[start..start + size], lookup.entries)
+  Stretch { passed: size }
+}
+
+// A copy of a table. Some entries may be protected, which is only a fault if a byte needs one.
+data Lookup { entries: [u8; table_size], is_readable: [Bool; table_size], has_gaps: Bool }
+
+fn Lookup.new(memory: Memory, start: u32) -> Lookup {
+  var lookup = Lookup { entries: [0; table_size], is_readable: [true; table_size], has_gaps: false }
+  var done = 0
+  while done < table_size {
+    at = start +% u32(done)
+    region = memory.region_at(at)
+    size = min(table_size - done, region.end - at)
+    if region.access.allows(:read) {
+      lookup.entries[done..done + size].copy_from(memory.bytes()[at..Int(at) + size])
+    } else {
+      lookup.is_readable[done..done + size].fill(false)
+      lookup.has_gaps = true
+    }
+
+    done += size
+  }
+
+  lookup
+}
+
+// How many bytes come before the first whose entry can't be read.
+fn Lookup.count_translatable(self, bytes: [u8], direction: Direction) -> Size {
+  if not @has_gaps { return bytes.size }
+  match direction {
+    :forward => bytes.find_where(byte => not @is_readable[byte]) else bytes.size
+    :backward => bytes.size - 1 - (bytes.find_last_where(byte => not @is_readable[byte]) else -1)
+  }
 }
 
 // The next byte of a block, and which way the rest lie.

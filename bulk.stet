@@ -30,3 +30,8 @@ pub fn move_backward(edit bytes: [u8], to: Size, from: Size, size: Size) {
     left -= part
   }
 }
+
+// Replaces each byte with its entry in a table.
+pub fn translate(edit bytes: [u8], entries: [u8; 256]) {
+  for edit byte in bytes { byte = entries[byte] }
+}

@@ -41,6 +41,7 @@ pub table Operation | cycles_per_byte: Size | operand_advances: Bool {
   pad               | 1                     | false
   compare           | 2                     | true
   search            | 1                     | false
+  translate         | 3                     | false
 }
 
 // A block instruction keeps all of its progress in these registers, so they have to differ.
@@ -143,7 +144,7 @@ pub inline fn decode(word: u64) -> Instruction? {
     0x31 => :call(a, constant)
     0x32 => :jump_to(a)
     0x34..=0x37 => :branch(Condition.all[opcode - 0x34], a, b, constant)
-    0x40..=0x47 if a != b and a != c and b != c => {
+    0x40..=0x49 if a != b and a != c and b != c => {
       operation = Operation.all[(opcode - 0x40) / 2]
       direction = Direction.all[opcode % 2]
       :block(Block { operation, direction, pointer: a, operand: b, count: c })

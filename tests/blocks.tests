@@ -1,6 +1,6 @@
 // Block instructions on small examples, whose results were worked out by hand.
 
-import blockcore { Instruction, Machine, assemble, compare, move, pad, search }
+import blockcore { Instruction, Machine, assemble, compare, move, pad, search, translate }
 
 // A machine that's about to run an instruction at address 0 and then halt, with text at 100, and r1
 // to r3 set.
@@ -96,4 +96,26 @@ test "a protected byte only faults if the search gets that far" {
   var machine = machine_for(search(:r1, :r2, :r3), "abcd", [100, value, 0xffff_ffff])
   machine.memory.protect(103, 1, :no_access)
   expect machine.run() == stop and machine.cpu.get(:r1) == pointer
+}
+
+test "translate only needs the entries that its bytes use" {
+  // The entries for a, b and c are the last three bytes of the memory.
+  table_start = 509 - u32('a')
+  (direction, start, text, pointer, count) = each(
+    (blockcore.Direction.forward, u32(100), "ZXYXZdab", u32(105), u32(3)),
+    (:backward, 107, "cabacdXY", 105, 6),
+  )
+
+  var machine =
+    machine_for(translate(:r1, :r2, :r3, direction), "cabacdab", [start, table_start, 8])
+  machine.memory.write(509, "XYZ")
+  expect machine.run() == :faulted(:protected(:read, 512)) and machine.cycles == 3 * (8 - count)
+  expect text_of(machine) == text and registers_of(machine) == [pointer, table_start, count]
+}
+
+test "translate sees the changes that it makes to its own table" {
+  // The entry for a is at 100, so the first b turns it into c before the a is looked up.
+  var machine = machine_for(translate(:r1, :r2, :r3), "bcda....", [100, 100 - 'a', 4])
+  expect machine.run() == :halted and machine.cycles == 4 * 3 + 1
+  expect text_of(machine) == "cdac...."
 }

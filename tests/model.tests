@@ -68,7 +68,7 @@ fn Model.step(edit self) -> Bool fails Fault {
     0x35 => if x != y { next = target }
     0x36 => if x < y { next = target }
     0x37 => if x >= y { next = target }
-    0x40..=0x47 => {
+    0x40..=0x49 => {
       @step_block(opcode, a, b, c)
       return false
     }
@@ -111,13 +111,18 @@ fn Model.step_block(edit self, opcode: u64, a: Int, b: Int, c: Int) fails Fault 
 
       @registers[b] = y +% stride
     }
-    else => {
+    0x46 | 0x47 => {
       byte = @get(x, 1, :read)
       @cycles += 1
       if byte == y % 256 {
         @pc = @pc +% 8
         return
       }
+    }
+    else => {
+      byte = @get(x, 1, :read)
+      @put(x, 1, u32(@get(y +% u32(byte), 1, :read)))
+      @cycles += 3
     }
   }
 

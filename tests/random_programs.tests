@@ -23,12 +23,17 @@ fn add_ordinary(edit image: List<u8>, edit rng: Rng) {
 // The pointers are often close together, and sometimes reach the code or an end of the memory.
 fn add_block(edit image: List<u8>, edit rng: Rng) {
   pointer = rng.below(memory_size + 8) - 4
-  operand = if rng.below(2) == 0 { pointer + rng.below(19) - 9 } else { rng.below(memory_size) }
+  operand = match rng.below(5) {
+    0 | 1 => pointer + rng.below(19) - 9
+    2 => -rng.below(256)  // As a table, this wraps around to address 0.
+    else => rng.below(memory_size)
+  }
+
   count = if rng.below(20) == 0 { -1 } else { rng.below([4, 40, 400][rng.below(3)]) }
   var registers = [1, 2, 3, 4]
   rng.shuffle(edit registers)
   for i, value in [pointer, operand, count] { add(edit image, 0x08, registers[i], constant: value) }
-  add(edit image, 0x40 + rng.below(8), registers[0], registers[1], registers[2])
+  add(edit image, 0x40 + rng.below(10), registers[0], registers[1], registers[2])
 }
 
 // A handler, a program that enables interrupts, and then data.
