@@ -33,5 +33,32 @@ pub fn move_backward(edit bytes: [u8], to: Size, from: Size, size: Size) {
 
 // Replaces each byte with its entry in a table.
 pub fn translate(edit bytes: [u8], entries: [u8; 256]) {
-  for edit byte in bytes { byte = entries[byte] }
+  in_rows = bytes.size - bytes.size % 64
+  if in_rows > 0 { translate_rows(edit bytes[..in_rows], entries) }
+  for edit byte in bytes[in_rows..] { byte = entries[byte] }
+}
+
+// A shuffle can only read a table of 64 bytes, so this looks in all four quarters and keeps one.
+simd fn translate_rows(edit bytes: [u8], entries: [u8; 256]) {
+  require bytes.size % 64 == 0
+
+  var quarters = [[u8(0); 64]; 4]
+  for quarter in 0..4 {
+    for k in 0..64 { quarters[quarter][k] = entries[64 * quarter + k] }
+  }
+
+  var at: Size = 0
+  while at + 64 <= bytes.size {
+    var row = [u8(0); 64], translated = [u8(0); 64]
+    for k in 0..64 { row[k] = bytes[at + k] }
+    for quarter in 0..4 {
+      for k in 0..64 {
+        entry = quarters[quarter][Int(row[k] & 63)]
+        translated[k] = if row[k] >> 6 == u8(quarter) { entry } else { translated[k] }
+      }
+    }
+
+    for k in 0..64 { bytes[at + k] = translated[k] }
+    at += 64
+  }
 }

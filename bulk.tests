@@ -16,3 +16,14 @@ test "a move is a copy of one byte at a time, at every overlap" {
     }
   }
 }
+
+test "translate uses the right entry for every byte, in a row or after the last one" {
+  var entries = [u8(0); 256]
+  for i, edit entry in entries { entry = u8.wrap(37 * i + 11) }
+  for size in 0..400 {
+    original = List.filled_by(size, i => u8.wrap(5 * i + size))
+    var bytes = copy original
+    translate(edit bytes, entries)
+    expect bytes == original.map(byte => entries[byte])
+  }
+}
