@@ -9,7 +9,7 @@
 import ./bulk
 import ./cpu { Cpu }
 import ./fault { Fault }
-import ./instructions { Block, Direction, instruction_size }
+import ./instructions { Block, Direction, Register, instruction_size }
 import ./memory { Memory, Use }
 
 const table_size = 256
@@ -21,6 +21,15 @@ pub data Progress { cycles: Size, is_finished: Bool }
 pub fn advance(block: Block, edit cpu: Cpu, edit memory: Memory, cycles_left: Int) -> Progress
     fails Fault {
   require cycles_left > 0
+  claim if fails { cpu == old cpu and identical(memory, old memory) }
+  claim pointers_match_count(block, old cpu, cpu)
+
+  // Each byte is paid for, and the last of them begins in time.
+  spec byte_cycles = block.operation.cycles_per_byte
+  claim if succeeds and (old cpu).get(block.count) > 0 {
+    result.cycles == (count_used(block, old cpu, cpu) + Int(result.is_finished)) * byte_cycles
+      and result.cycles - byte_cycles < cycles_left
+  }
 
   count = cpu.get(block.count)
   if count == 0 { return Progress { cycles: 1, is_finished: true } }
@@ -188,5 +197,25 @@ fn Cursor.bytes_until(self, start: u32, size: u32) -> Size {
   match @direction {
     :forward => Int(start -% @address) + 1
     :backward => Int(@address -% (start +% size -% 1)) + 1
+  }
+}
+
+// The claims on advance are written in terms of these.
+
+spec fn count_used(block: Block, before: Cpu, after: Cpu) -> Int {
+  Int(before.get(block.count)) - after.get(block.count)
+}
+
+// The pointers moved by just as many bytes as the count went down, and no other register changed.
+spec fn pointers_match_count(block: Block, before: Cpu, after: Cpu) -> Bool {
+  used = count_used(block, before, after)
+  distance = if block.direction == :forward { used } else { -used }
+  used >= 0 and every register: Register {
+    if register == block.pointer
+        or (register == block.operand and block.operation.operand_advances) {
+      after.get(register) == (before.get(register) + distance).floor_mod(1 << 32)
+    } else {
+      register == block.count or after.get(register) == before.get(register)
+    }
   }
 }

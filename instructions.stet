@@ -84,6 +84,8 @@ pub fn assemble(program: [Instruction]) -> List<u8> {
 
 // Returns an instruction's eight bytes as one number, whose lowest byte is the opcode.
 pub fn encode(instruction: Instruction) -> u64 {
+  claim decode(result) == instruction
+
   match instruction {
     :halt => pack(0x01)
     :enable_interrupts => pack(0x02)

@@ -33,6 +33,7 @@ type Boundary { address: u32, access: Access }
 // The boundaries are in order, the first is at 0, and each one changes the access.
 pub type Memory { contents: List<u8>, boundaries: List<Boundary> }
   where contents.size <= address_count
+  claim every boundary in @boundaries { boundary.address <= @contents.size }
 
 // Makes a memory of zeros, all of which may be read and written.
 pub fn Memory.new(size: MemorySize) -> Memory {
@@ -69,6 +70,9 @@ pub fn Memory.protect(edit self, address: u32, size: Size, access: Access) fails
 
 // Returns the region that an address is in. What's past the end of the memory is one region.
 pub fn Memory.region_at(self, address: u32) -> Region {
+  claim result.start <= address < result.end
+  claim result.access == :no_access or result.end <= @contents.size
+
   if address >= @contents.size {
     return Region { start: @contents.size, end: address_count, access: :no_access }
   }
