@@ -3,6 +3,9 @@
 
 pub module
 
+// No program may crash the emulator, so every index and conversion has to be proved.
+must only panic explicitly
+
 import ./cpu
 import ./fault
 import ./instructions
@@ -43,6 +46,8 @@ pub fn move(
   count: Register,
   direction: Direction = :forward,
 ) -> Instruction {
+  require to != from, to != count, from != count
+
   :block(Block { operation: :move, direction, pointer: to, operand: from, count })
 }
 
@@ -53,6 +58,8 @@ pub fn pad(
   count: Register,
   direction: Direction = :forward,
 ) -> Instruction {
+  require to != value, to != count, value != count
+
   :block(Block { operation: :pad, direction, pointer: to, operand: value, count })
 }
 
@@ -64,6 +71,8 @@ pub fn compare(
   count: Register,
   direction: Direction = :forward,
 ) -> Instruction {
+  require left != right, left != count, right != count
+
   :block(Block { operation: :compare, direction, pointer: left, operand: right, count })
 }
 
@@ -75,6 +84,8 @@ pub fn search(
   count: Register,
   direction: Direction = :forward,
 ) -> Instruction {
+  require at != value, at != count, value != count
+
   :block(Block { operation: :search, direction, pointer: at, operand: value, count })
 }
 
@@ -85,6 +96,8 @@ pub fn translate(
   count: Register,
   direction: Direction = :forward,
 ) -> Instruction {
+  require at != table_start, at != count, table_start != count
+
   :block(Block { operation: :translate, direction, pointer: at, operand: table_start, count })
 }
 

@@ -22,13 +22,25 @@ pub fn advance(block: Block, edit cpu: Cpu, edit memory: Memory, cycles_left: In
     fails Fault {
   require cycles_left > 0
   claim if fails { cpu == old cpu and identical(memory, old memory) }
+  claim if succeeds { result.cycles > 0 }
   claim pointers_match_count(block, old cpu, cpu)
+
+  // Nothing is written outside the pointer's region, or in it unless it's writable.
+  spec region = (old memory).region_at((old cpu).get(block.pointer))
+  claim every address, byte in (old memory).bytes() {
+    memory.bytes()[address] == byte
+      or (region.access == :read_write and region.start <= address < region.end)
+  }
 
   // Each byte is paid for, and the last of them begins in time.
   spec byte_cycles = block.operation.cycles_per_byte
   claim if succeeds and (old cpu).get(block.count) > 0 {
     result.cycles == (count_used(block, old cpu, cpu) + Int(result.is_finished)) * byte_cycles
       and result.cycles - byte_cycles < cycles_left
+  }
+
+  claim if (old cpu).get(block.count) == 0 {
+    succeeds and result.cycles == 1 and result.is_finished
   }
 
   count = cpu.get(block.count)
@@ -163,6 +175,8 @@ fn Cursor.after(self, size: Size) -> u32 {
 
 // The lowest address among the next bytes.
 fn Cursor.lowest(self, size: Size) -> Size {
+  proved require @direction == :forward or size <= Int(@address) + 1
+
   match @direction {
     :forward => @address
     :backward => Int(@address) + 1 - size
@@ -171,6 +185,8 @@ fn Cursor.lowest(self, size: Size) -> Size {
 
 fn Cursor.next_bytes(self, memory: Memory, size: Size) -> [u8] {
   from memory
+  proved require @direction == :forward or size <= Int(@address) + 1
+  proved require @lowest(size) + size <= memory.bytes().size
 
   start = @lowest(size)
   memory.bytes()[start..start + size]

@@ -44,6 +44,10 @@ fn is_earlier(a: Cycle, b: Cycle) -> Bool { a < b }
 // Runs until the program halts or faults, or else pauses when `until` cycles have passed since the
 // machine started. A step that began before then is finished. Call it again to continue.
 pub fn Machine.run(edit self, until: Cycle = no_limit) -> Stop {
+  // It never pauses early, and is at most 3 cycles late, since no step takes more than 4.
+  claim result != :paused or @cycles >= until
+  claim @cycles == old @cycles or @cycles < until + 4
+
   while @cycles < until {
     due = if @cpu.interrupts_enabled { @pending.peek() else no_limit } else { no_limit }
     if due <= @cycles {
@@ -62,18 +66,22 @@ fn Machine.take_interrupt(edit self) {
   @cpu.resume_pc = @cpu.pc
   @cpu.pc = handler_address
   @cpu.interrupts_enabled = false
-  @cycles += interrupt_cycles
+  @spend(interrupt_cycles)
   @interrupts_taken += 1
 }
 
 // Runs the steps that begin before the deadline, and returns whether the program halted. It also
 // returns once interrupts are enabled or disabled, since the deadline depends on that.
 fn Machine.execute(edit self, deadline: Cycle) -> Bool fails Fault {
+  claim @cycles == old @cycles or @cycles < deadline + 4
+
   were_enabled = @cpu.interrupts_enabled
 
   // Only the host can change protection, so a region that could be run stays that way in here.
   var code_start = 0, code_end = 0
   while @cycles < deadline and @cpu.interrupts_enabled == were_enabled {
+    invariant code_end <= @memory.bytes().size
+
     pc = @cpu.pc
     if pc % instruction_size != 0 or pc < code_start or Int(pc) + instruction_size > code_end {
       check_access(@memory, pc, instruction_size, :fetch)
@@ -122,10 +130,14 @@ fn Machine.execute(edit self, deadline: Cycle) -> Bool fails Fault {
     }
 
     @cpu.pc = next
-    @cycles += cost
+    @spend(cost)
   }
 
   false
+}
+
+fn Machine.spend(edit self, cycles: Size) {
+  @cycles = @cycles.checked_add(cycles) else panic("no machine lasts for 2^63 cycles")
 }
 
 fn jump_target(pc: u32, distance: Distance) -> u32 { pc +% u32.wrap(distance) *% instruction_size }

@@ -33,6 +33,7 @@ type Boundary { address: u32, access: Access }
 // The boundaries are in order, the first is at 0, and each one changes the access.
 pub type Memory { contents: List<u8>, boundaries: List<Boundary> }
   where contents.size <= address_count
+  claim @boundaries.size > 0 and @boundaries[0].address == 0
   claim every boundary in @boundaries { boundary.address <= @contents.size }
 
 // Makes a memory of zeros, all of which may be read and written.
@@ -60,7 +61,8 @@ pub fn Memory.protect(edit self, address: u32, size: Size, access: Access) fails
   following = if end < @contents.size { @region_at(u32(end)).access } else { access }
 
   first = @boundaries.partition_point(boundary => boundary.address < address)
-  @boundaries.remove_range(first, @boundaries.partition_point(boundary => boundary.address <= end))
+  covered = @boundaries[first..].partition_point(boundary => boundary.address <= end)
+  @boundaries.remove_range(first, first + covered)
   if following != access {
     @boundaries.insert(first, Boundary { address: u32(end), access: following })
   }
