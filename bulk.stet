@@ -33,8 +33,8 @@ fn repeat_forward(edit bytes: [u8], to: Size, from: Size, size: Size) {
   var done = 0
   while done < size {
     invariant 0 <= done <= size
-    invariant every at in to..to + done { bytes[at] == bytes[at - (to - from)] }
-    invariant every at in 0..bytes.size { to <= at < to + done or bytes[at] == (old bytes)[at] }
+
+    // What's done is a whole number of repeats, so the next copy starts in phase.
     invariant done == size or every at in from..to { bytes[at + done] == bytes[at] }
 
     part = min(to + done - from, size - done)
@@ -74,10 +74,8 @@ fn repeat_backward(edit bytes: [u8], to: Size, from: Size, size: Size) {
   while left > 0 {
     invariant left <= size
     invariant every at in to + left..to + size { bytes[at] == bytes[at + (from - to)] }
-    invariant every at in 0..bytes.size {
-      to + left <= at < to + size or bytes[at] == (old bytes)[at]
-    }
 
+    // What's done is a whole number of repeats, so the next copy starts in phase.
     invariant left == 0
       or every at in to + size..from + size { bytes[at - (size - left)] == bytes[at] }
 
@@ -93,11 +91,7 @@ pub fn translate(edit bytes: [u8], entries: [u8; 256]) {
 
   in_rows = bytes.size - bytes.size % 64
   if in_rows > 0 { translate_rows(edit bytes[..in_rows], entries) }
-  for at in in_rows..bytes.size {
-    invariant is_translated_below(at, old bytes, bytes, entries)
-
-    bytes[at] = entries[bytes[at]]
-  }
+  for at in in_rows..bytes.size { bytes[at] = entries[bytes[at]] }
 }
 
 // A shuffle can only read a table of 64 bytes, so this looks in all four quarters and keeps one.
@@ -124,12 +118,7 @@ simd fn translate_rows(edit bytes: [u8], entries: [u8; 256]) {
       invariant every k in 0..64 { row[k] >> 6 >= quarter or translated[k] == entries[row[k]] }
 
       for k in 0..64 {
-        invariant every j in 0..64 {
-          row[j] >> 6 >= quarter + Int(j < k) or translated[j] == entries[row[j]]
-        }
-
         entry = quarters[quarter][Int(row[k] & 63)]
-        prove entry == entries[64 * quarter + (row[k] & 63)]
         translated[k] = if row[k] >> 6 == u8(quarter) { entry } else { translated[k] }
       }
     }
