@@ -41,3 +41,6 @@ test "regions are the longest runs of one access" (changes: List<(Place, Place, 
     }
   }
 }
+
+expect "{OutOfRange { address: 2, size: 3, memory_size: 4 }}"
+  == "3 bytes at address 2 don't fit in a memory of 4"

@@ -14,19 +14,19 @@ const two_loads: List<Instruction> = [
 
 test "an interrupt waits until it's enabled and the current step is over" {
   (time, address) = each((0, 32), (2, 32), (3, 40), (4, 40), (5, 48), (6, 48))
-  outcome = blockcore.run(with_handler(two_loads), [time], 64)
+  outcome = blockcore.run(with_handler(two_loads), [time], 64, until: 1000)
   expect outcome.stop == :halted and outcome.machine.cpu.resume_pc == address
   expect outcome.machine.cycles == 6 + 4 + 2
 }
 
 test "interrupts that pile up are each taken, whatever order they were given in" {
-  outcome = blockcore.run(with_handler(two_loads), [9, 3, 3, 0, 3], 64)
+  outcome = blockcore.run(with_handler(two_loads), [9, 3, 3, 0, 3], 64, until: 1000)
   expect outcome.machine.interrupts_taken == 5 and outcome.machine.cpu.get(:r14) == 5
   expect outcome.machine.cycles == 6 + 5 * (4 + 2)
 }
 
 test "an interrupt after the halt isn't taken" {
-  outcome = blockcore.run(with_handler(two_loads), [7, Int.max_value()], 64)
+  outcome = blockcore.run(with_handler(two_loads), [7, Int.max_value()], 64, until: 1000)
   expect outcome.stop == :halted and outcome.machine.interrupts_taken == 0
 }
 
@@ -49,7 +49,7 @@ test "a handler can resume somewhere else" {
     :halt,
   ])
 
-  outcome = blockcore.run(program, [50], 64)
+  outcome = blockcore.run(program, [50], 64, until: 1000)
   expect outcome.stop == :halted and outcome.machine.cycles == 56
   expect outcome.machine.cpu.get(:r9) == 40
 }

@@ -109,3 +109,5 @@ test "a program has to fit in its memory" {
 }
 
 expect "{Fault.protected(:write, 255)}" == "can't write the byte at 0x000000ff"
+expect "{Fault.misaligned(6)}" == "the address 0x00000006 isn't aligned"
+expect "{Fault.illegal_instruction}" == "illegal instruction"
