@@ -14,3 +14,10 @@ SPEC.md leaves the processor to be invented. These choices are the ones that the
 5. Cycles are exact: an interrupt is taken at the same byte and cycle as it would be without bulk operations, and none is lost.
 6. Pausing a run and continuing it changes nothing.
 7. No program bytes can crash the emulator, or keep it running past its cycle limit.
+
+## Other rules
+- An interrupt that's due on the cycle of a halt or a fault is taken first. Later ones stay in the queue.
+- An interrupt that's scheduled for a time that has passed is due at once.
+- A program can run any bytes that it can read, so there's no separate right to execute.
+- A word that's both misaligned and protected faults as misaligned. An illegal instruction is illegal even if its count is 0.
+- A call of `write` or `protect` that goes past the end of the memory fails, and changes nothing.

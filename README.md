@@ -1,2 +1,109 @@
 # blockcore
-An emulator for an invented processor whose block instructions can stop partway and continue. SPEC.md describes it.
+An emulator, as a Stet package, for an invented 32-bit processor whose block instructions move, pad, compare, search and translate bytes in either direction. One can stop partway, for an interrupt or at protected memory, and continue from three ordinary registers. The state and cycles are those of handling one byte at a time, though the work is done with bulk slice operations.
+
+Add it to a program with `stet add PATH/TO/THIS/FOLDER local/blockcore`, and then:
+
+```stet
+import local/blockcore { assemble, move }
+
+fn main() {
+  program = assemble([
+    :jump(3),
+    :add_constant(:r9, :r3, 0),  // The handler, at address 8, notes how many bytes are left.
+    :resume,
+    :enable_interrupts,
+    :set(:r1, 5000),
+    :set(:r2, 1000),
+    :set(:r3, 3000),
+    move(to: :r1, from: :r2, count: :r3),
+    :halt,
+  ])
+
+  outcome = blockcore.run(program, interrupt_times: [205], memory_size: 8192, until: 1_000_000)
+  machine = outcome.machine
+
+  // Prints "halted after 6012 cycles, interrupted with 2900 bytes left".
+  Console.print(
+    "{outcome.stop} after {machine.cycles} cycles, interrupted with {machine.cpu.get(:r9)} bytes left"
+  )
+}
+```
+
+For more control, make a `Machine`. demo/main.stet uses one to follow a megabyte through three interrupts and a fault. Build it with `stet build demo/main.stet -o tmp/demo`.
+
+| Call | What it does |
+|-|-|
+| `Machine.new(program, memory_size)` | Loads a program at address 0 of a zeroed memory of up to 4 GiB. |
+| `interrupt_at(time)` | Schedules an interrupt, in cycles since the machine started. |
+| `run(until)` | Returns `:halted`, `:faulted(fault)`, or `:paused` once that cycle is reached. Call it again to go on. Without `until`, a program that loops forever never returns. |
+| `cpu`, `cycles`, `interrupts_taken` | The state. You can edit `cpu` between runs, and a copy of a Machine is a snapshot. |
+| `memory.protect(address, size, access)` | Makes any range of bytes `:no_access`, `:read_only` or `:read_write`. |
+| `memory.write(address, data)`, `memory.bytes()` | Write, read or edit memory, whatever its protection. |
+
+## The processor
+It has registers r0 to r15, `pc`, `resume_pc`, and a flag that enables interrupts. All start at 0, so interrupts start disabled. Arithmetic and addresses wrap at 2^32, comparisons are unsigned, and words are stored lowest byte first.
+
+An instruction is 8 bytes: an opcode, register numbers a, b and c, and a 32-bit constant k. It's illegal if the opcode is unknown or any of a, b and c is above 15. Otherwise unused fields are ignored. A jump's k is signed, and counts instructions from the jump itself.
+
+| Opcode (hex) | Instruction | What it does | Cycles |
+|-|-|-|-|
+| 01 | `:halt` | Stops, with pc still here | 0 |
+| 02, 03 | `:enable_interrupts`, `:disable_interrupts` | Sets or clears the flag | 1 |
+| 04 | `:resume` | Jumps to `resume_pc`, and enables interrupts | 1 |
+| 05 | `:swap_resume(a)` | Swaps a with `resume_pc`, to switch tasks | 1 |
+| 08 | `:set(a, k)` | a = k | 1 |
+| 09 | `:add_constant(a, b, k)` | a = b + k | 1 |
+| 10 to 16 | `:compute(operator, a, b, c)` | a = b `:add`, `:subtract`, `:bit_and`, `:bit_or`, `:bit_xor`, `:shift_left` or `:shift_right` c. A shift uses c's lowest 5 bits | 1 |
+| 20, 21 | `:load(width, a, b, k)` | Reads a from the `:byte` or `:word` at b + k | 2 |
+| 22, 23 | `:store(width, a, b, k)` | Writes a there | 2 |
+| 30 | `:jump(k)` | Jumps | 1 |
+| 31 | `:call(a, k)` | Puts the next address in a, and jumps | 1 |
+| 32 | `:jump_to(a)` | Jumps to the address in a | 1 |
+| 34 to 37 | `:branch(condition, a, b, k)` | Jumps if a is `:equal`, `:not_equal`, `:below` or `:not_below` b | 1 |
+
+### Block instructions
+In each, a is a pointer and c is a count, and the three registers have to differ. The even opcode goes `:forward`, and the odd one `:backward`, which you pass as a fourth argument. A pointer always holds the address of the next byte to handle, so going backward it starts at the block's last byte.
+
+| Opcode (hex) | Instruction | What one step does, in order | Cycles |
+|-|-|-|-|
+| 40, 41 | `move(a, b, c)` | Reads the byte at b, and writes it at a | 2 |
+| 42, 43 | `pad(a, b, c)` | Writes b's lowest byte at a | 1 |
+| 44, 45 | `compare(a, b, c)` | Reads the bytes at a and b, and finishes if they differ | 2 |
+| 46, 47 | `search(a, b, c)` | Reads the byte at a, and finishes if it's b's lowest byte | 1 |
+| 48, 49 | `translate(a, b, c)` | Reads the byte x at a, reads the one at b + x, and writes that at a | 3 |
+
+If c is 0, the step takes 1 cycle, uses no memory and finishes. A step that finishes goes on to the next instruction and changes no register, so c isn't 0 exactly when a compare or a search found its byte. Any other step moves a by one (and b too, in a move or a compare), takes 1 from c and leaves pc alone. The instruction is then fetched again. That order defines every overlap, whether it's with the source, the table or the instruction itself.
+
+### Interrupts and faults
+Before each step, if interrupts are enabled and one's time has come, the processor saves pc in `resume_pc`, disables interrupts and jumps to address 8, which takes 4 cycles. Interrupts that can't be taken yet wait in a queue, and are never merged. A handler has to put back any registers that it uses.
+
+A step that faults changes nothing and takes no cycles, so you can mend the cause and run again. The fault is `:illegal_instruction`, `:misaligned(address)` for a word or an instruction that isn't at a multiple of its size, or `:protected(use, address)` with the first byte that couldn't be fetched, read or written. Addresses past the end of the memory are protected.
+
+## Speed
+These are from bench/main.stet, for 1 MiB on one core of a Xeon with AVX-512.
+
+| Work | Time |
+|-|-|
+| Any block instruction, in either direction, overlapping or not | 15 to 65 µs |
+| Translate without AVX-512 | about 310 µs |
+| A move that's interrupted 10,000 times | 0.6 ms |
+| Moves of 16 bytes each | 2 ms |
+| A copy loop of ordinary instructions | 20 ms |
+
+## What's proved
+- The bulk copy gives the same bytes as a copy of one byte at a time, in either direction and at every overlap. The bulk translation gives each byte its entry in the table that it's handed.
+- Each time that a block instruction handles some bytes, its pointers move by just as many as its count goes down, and no other register changes. Each of those bytes is charged its cycles, and none begins after the deadline that the instruction was given.
+- A step of a block instruction that faults leaves the registers and the memory as they were.
+- A block instruction only writes in the region that its pointer is in, and only if that's writable.
+- A run never pauses early, and never takes the cycle count more than 3 past its limit.
+- Every instruction decodes to what was encoded.
+- No program can make the emulator index out of range or overflow. The counts of cycles and interrupts are the exceptions: they're checked as it runs, and panic at 2^63. A caller that passes an argument outside its type, or one register twice to `move` and the like, is stopped by a check too.
+
+## What's only tested
+Random programs, with random interrupts, pauses and protection, are compared with a separate model that handles one byte at a time (tests/model.tests). That and worked examples cover the rest:
+- that the right bytes and table are handed to the bulk operations, even when a block overwrites its own table or instruction
+- what pad, compare, search and the ordinary instructions compute, and a whole run's total of cycles
+- that regions match the calls of `protect`, that protected bytes aren't read, and that a fault comes at the right byte
+- when interrupts are taken, that they and pauses leave a block's result unchanged, and that a run with a limit always returns
+
+test/largest.sh runs each block instruction around a full 4 GiB memory.
