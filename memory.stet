@@ -30,17 +30,40 @@ pub OutOfRange is Shown {
 // An access that holds from this address up to the next boundary, or the end of the memory.
 type Boundary { address: u32, access: Access }
 
-// The boundaries are in order, the first is at 0, and each one changes the access.
-pub type Memory { contents: List<u8>, boundaries: List<Boundary> }
-  where contents.size <= address_count
+pub const page_size = 1 << 12
+
+// A change of protection renumbers every later zone, so a larger memory has larger zones and not
+// more of them. There are at most 2^zone_count_bits.
+const zone_count_bits = 11
+
+// The boundaries are in order, the first is at 0, and each one changes the access. The pages and
+// zones are worked out from them, and are only there to save searching them.
+pub type Memory {
+  contents: List<u8>,
+  boundaries: List<Boundary>,
+  pages: List<Access>,  // For each whole page, the least access that any of its bytes has.
+  zones: List<Int>,     // For each zone and one more, how many boundaries come before it.
+  zone_bits: ZoneBits,
+} where contents.size <= address_count and pages.size == contents.size / page_size
   claim @boundaries.size > 0 and @boundaries[0].address == 0
   claim every boundary in @boundaries { boundary.address <= @contents.size }
+  tested claim @zones.size == (@contents.size >> @zone_bits) + 2
+  tested claim every zone, count in @zones {
+    count == @boundaries.count(boundary => Int(boundary.address) >> @zone_bits < zone)
+  }
+
+// A zone has 2^zone_bits bytes, and is at least a page.
+type ZoneBits = Int where 12 <= it <= 32
 
 // Makes a memory of zeros, all of which may be read and written.
 pub fn Memory.new(size: MemorySize) -> Memory {
+  zone_bits = max(u64(size).bit_width() - zone_count_bits, 12)
   Memory {
     contents: List.filled(size, u8(0)),
     boundaries: [Boundary { address: 0, access: :read_write }],
+    pages: List.filled(size / page_size, Access.read_write),
+    zones: List.filled_by((size >> zone_bits) + 2, zone => min(zone, 1)),
+    zone_bits,
   }
 }
 
@@ -60,6 +83,7 @@ pub fn Memory.protect(edit self, address: u32, size: Size, access: Access) fails
   joins_previous = address > 0 and @region_at(address - 1).access == access
   following = if end < @contents.size { @region_at(u32(end)).access } else { access }
 
+  old_count = @boundaries.size
   first = @boundaries.partition_point(boundary => boundary.address < address)
   covered = @boundaries[first..].partition_point(boundary => boundary.address <= end)
   @boundaries.remove_range(first, first + covered)
@@ -68,18 +92,48 @@ pub fn Memory.protect(edit self, address: u32, size: Size, access: Access) fails
   }
 
   if not joins_previous { @boundaries.insert(first, Boundary { address, access }) }
+
+  (inside, after) = ((Int(address) >> @zone_bits) + 1, (end >> @zone_bits) + 1)
+  added = @boundaries.size - old_count
+  @zones[inside..after].fill(first + Int(not joins_previous))
+  for edit count in @zones[after..] { count += added }
+  @refresh_pages(address, end, access)
+}
+
+// Brings the pages up to date, once a range has been given one access.
+fn Memory.refresh_pages(edit self, start: MemorySize, end: MemorySize, access: Access) {
+  require start < end <= @contents.size
+
+  (first, last) = (start / page_size, (end - 1) / page_size)
+  @pages[first..last].fill(access)
+  for page in [first, last] {
+    if page < @pages.size { @pages[page] = @least_access(u32(page * page_size)) }
+  }
+}
+
+fn Memory.least_access(self, page_start: u32) -> Access {
+  if @first_refused(page_start, page_size, :write) is none { return :read_write }
+  if @first_refused(page_start, page_size, :read) is none { :read_only } else { :no_access }
+}
+
+// Whether a program can use every byte of the page that an address is in. If not, it may still be
+// able to use that address.
+pub inline fn Memory.page_allows(self, address: u32, use: Use) -> Bool {
+  @pages.get(address / page_size) is some(access) and access.allows(use)
 }
 
 // Returns the region that an address is in. What's past the end of the memory is one region.
 pub fn Memory.region_at(self, address: u32) -> Region {
-  claim result.start <= address < result.end
-  claim result.access == :no_access or result.end <= @contents.size
+  tested claim result.start <= address < result.end
+  tested claim result.access == :no_access or result.end <= @contents.size
 
   if address >= @contents.size {
     return Region { start: @contents.size, end: address_count, access: :no_access }
   }
 
-  next = @boundaries.partition_point(boundary => boundary.address <= address)
+  zone = Int(address) >> @zone_bits
+  (first, last) = (@zones[zone], @zones[zone + 1])
+  next = first + @boundaries[first..last].partition_point(boundary => boundary.address <= address)
   boundary = @boundaries[next - 1]
   end = if next < @boundaries.size { Int(@boundaries[next].address) } else { @contents.size }
   Region { start: boundary.address, end, access: boundary.access }

@@ -1,3 +1,5 @@
+import random
+
 test "the host writes through protection, but not past the end" {
   var memory = Memory.new(4)
   memory.protect(0, 4, :no_access)
@@ -38,6 +40,46 @@ test "regions are the longest runs of one access" (changes: List<(Place, Place, 
       expect region.access == expected and region.start <= address < region.end
       expect model[region.start..region.end].all(other => other == expected)
       expect model.get(region.start - 1) != expected and model.get(region.end) != expected
+    }
+  }
+}
+
+// Most of the places are at the edge of a page, or a byte or two from it.
+test "pages and zones follow any changes of protection" (seed: u64) {
+  var rng = random.new(seed)
+  size = [5, 5, 5, 2100][rng.below(4)] * page_size + [0, 1, 100][rng.below(3)]
+  var places = List.filled_by(12, _ => {
+    edge = (size / page_size - rng.below(6)) * page_size
+    (edge + [0, rng.below(5) - 2, rng.below(page_size)][rng.below(3)]).clamp(0, size)
+  })
+
+  places.extend([0, size])
+  places.sort()
+  places.dedup()
+
+  // The model has an access for the bytes between each place and the next.
+  var memory = Memory.new(size), model = List.filled(places.size - 1, Access.read_write)
+  for _ in 0..10 {
+    (a, b) = (rng.below(places.size), rng.below(places.size))
+    (first, last, access) = (min(a, b), max(a, b), Access.all[rng.below(3)])
+    memory.protect(u32(places[first]), places[last] - places[first], access)
+    model[first..last].fill(access)
+    for i, expected in model {
+      start = places[(model[..i].find_last_where(other => other != expected) else -1) + 1]
+      end = places[i + (model[i..].find_where(other => other != expected) else (model.size - i))]
+      for address in [places[i], places[i + 1] - 1] {
+        expect memory.region_at(u32(address)) == Region { start, end, access: expected }
+        page = address - address % page_size
+        for use in Use.all {
+          var allows = page + page_size <= size
+          for k, other in model {
+            is_in_page = places[k] < page + page_size and places[k + 1] > page
+            if is_in_page and not other.allows(use) { allows = false }
+          }
+
+          expect memory.page_allows(u32(address), use) == allows
+        }
+      }
     }
   }
 }
