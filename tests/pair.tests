@@ -23,6 +23,11 @@ pub fn Pair.interrupt_at(edit self, time: Int) {
   @model.pending.push(time)
 }
 
+pub fn Pair.skip_instruction(edit self) {
+  @machine.cpu.pc = @machine.cpu.pc +% 8
+  @model.pc = @model.pc +% 8
+}
+
 pub fn Pair.run(edit self, until: Int) -> Stop {
   stop = @machine.run(until)
   expect stop == @model.run(until)
