@@ -11,9 +11,10 @@ import ./fault
 import ./instructions
 import ./machine
 import ./memory
+import ./queue
 
 pub type Cpu = cpu.Cpu
-pub type Cycle = machine.Cycle
+pub type Cycle = queue.Cycle
 pub type Fault = fault.Fault
 pub type Machine = machine.Machine
 pub type Stop = machine.Stop
@@ -110,7 +111,7 @@ pub fn run(
   program: [u8],
   interrupt_times: [Cycle],
   memory_size: MemorySize,
-  until: Cycle = machine.no_limit,
+  until: Cycle = queue.no_limit,
 ) -> Outcome fails OutOfRange {
   var started = Machine.new(program, memory_size)
   for time in interrupt_times { started.interrupt_at(time) }

@@ -5,11 +5,7 @@ import ./cpu { Cpu }
 import ./fault { Fault }
 import ./instructions { Condition, Distance, Operator, Width, decode, instruction_size }
 import ./memory { Memory, MemorySize, OutOfRange, Use }
-
-// A time, in cycles since the machine started.
-pub type Cycle = Int where it >= 0
-
-pub const no_limit: Cycle = Int.max_value()
+import ./queue { Cycle, Queue, no_limit }
 
 // The second instruction, so a program with a handler begins by jumping over it.
 const handler_address = 8
@@ -25,21 +21,19 @@ pub type Machine {
   pub memory: Memory,
   pub readonly cycles: Cycle,
   pub readonly interrupts_taken: Int,
-  pending: Heap<Cycle>,
+  pending: Queue,
 }
 
 // Makes a machine that's about to run a program, which it loads at address 0.
 pub fn Machine.new(program: [u8], memory_size: MemorySize) -> Machine fails OutOfRange {
   var memory = Memory.new(memory_size)
   memory.write(0, program)
-  Machine { cpu: Cpu {}, memory, cycles: 0, interrupts_taken: 0, pending: Heap() }
+  Machine { cpu: Cpu {}, memory, cycles: 0, interrupts_taken: 0, pending: Queue.new() }
 }
 
 // Schedules an interrupt. It's taken before the first step that would begin at that time or later
 // with interrupts enabled. Times may come in any order, and one that's repeated interrupts twice.
-pub fn Machine.interrupt_at(edit self, time: Cycle) { @pending.push(time, is_earlier) }
-
-fn is_earlier(a: Cycle, b: Cycle) -> Bool { a < b }
+pub fn Machine.interrupt_at(edit self, time: Cycle) { @pending.add(time) }
 
 // Runs until the program halts or faults, or else pauses when `until` cycles have passed since the
 // machine started. A step that began before then is finished. Call it again to continue.
@@ -49,7 +43,7 @@ pub fn Machine.run(edit self, until: Cycle = no_limit) -> Stop {
   claim @cycles == old @cycles or @cycles < until + 4
 
   while @cycles < until {
-    due = if @cpu.interrupts_enabled { @pending.peek() else no_limit } else { no_limit }
+    due = if @cpu.interrupts_enabled { @pending.earliest() } else { no_limit }
     if due <= @cycles {
       @take_interrupt()
     } else {
@@ -62,7 +56,7 @@ pub fn Machine.run(edit self, until: Cycle = no_limit) -> Stop {
 }
 
 fn Machine.take_interrupt(edit self) {
-  @pending.pop(is_earlier)
+  @pending.remove_earliest()
   @cpu.resume_pc = @cpu.pc
   @cpu.pc = handler_address
   @cpu.interrupts_enabled = false
