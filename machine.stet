@@ -1,5 +1,8 @@
 // The processor: its state, and the loop that fetches and runs its instructions.
 
+part sprint
+
+import hint
 import ./blocks
 import ./cpu { Cpu }
 import ./fault { Fault }
@@ -39,15 +42,18 @@ pub fn Machine.interrupt_at(edit self, time: Cycle) { @pending.add(time) }
 // machine started. A step that began before then is finished. Call it again to continue.
 pub fn Machine.run(edit self, until: Cycle = no_limit) -> Stop {
   // It never pauses early, and is at most 3 cycles late, since no step takes more than 4.
-  claim result != :paused or @cycles >= until
-  claim @cycles == old @cycles or @cycles < until + 4
+  tested claim result != :paused or @cycles >= until
+  tested claim @cycles == old @cycles or @cycles < until + 4
 
   while @cycles < until {
-    due = if @cpu.interrupts_enabled { @pending.earliest() } else { no_limit }
+    @sprint(until)
+    if @cycles >= until { break }
+
+    due = @next_interrupt()
     if due <= @cycles {
       @take_interrupt()
     } else {
-      has_halted = @execute(min(due, until)) catch fault { return :faulted(fault) }
+      has_halted = @step(min(due, until)) catch fault { return :faulted(fault) }
       if has_halted { return :halted }
     }
   }
@@ -55,7 +61,12 @@ pub fn Machine.run(edit self, until: Cycle = no_limit) -> Stop {
   :paused
 }
 
-fn Machine.take_interrupt(edit self) {
+// When the next interrupt will be taken, unless they're enabled or disabled before then.
+inline fn Machine.next_interrupt(self) -> Cycle {
+  if @cpu.interrupts_enabled { @pending.earliest() } else { no_limit }
+}
+
+inline fn Machine.take_interrupt(edit self) {
   @pending.remove_earliest()
   @cpu.resume_pc = @cpu.pc
   @cpu.pc = handler_address
@@ -64,69 +75,56 @@ fn Machine.take_interrupt(edit self) {
   @interrupts_taken += 1
 }
 
-// Runs the steps that begin before the deadline, and returns whether the program halted. It also
-// returns once interrupts are enabled or disabled, since the deadline depends on that.
-fn Machine.execute(edit self, deadline: Cycle) -> Bool fails Fault {
-  claim @cycles == old @cycles or @cycles < deadline + 4
+// Runs the instruction at pc, or those steps of a block that begin before the deadline. Returns
+// whether the program halted.
+fn Machine.step(edit self, deadline: Cycle) -> Bool fails Fault {
+  require @cycles < deadline
+  tested claim @cycles == old @cycles or @cycles < deadline + 4
 
-  were_enabled = @cpu.interrupts_enabled
-
-  // Only the host can change protection, so a region that could be run stays that way in here.
-  var code_start = 0, code_end = 0
-  while @cycles < deadline and @cpu.interrupts_enabled == were_enabled {
-    invariant code_end <= @memory.bytes().size
-
-    pc = @cpu.pc
-    if pc % instruction_size != 0 or pc < code_start or Int(pc) + instruction_size > code_end {
-      check_access(@memory, pc, instruction_size, :fetch)
-      region = @memory.region_at(pc)
-      (code_start, code_end) = (region.start, region.end)
+  pc = @cpu.pc
+  check_access(@memory, pc, instruction_size, :fetch)
+  instruction = decode(@memory.bytes().load_le64(pc)) else fail Fault.illegal_instruction
+  var next = pc +% instruction_size, cost = 1
+  match instruction {
+    :halt => return true
+    :enable_interrupts => @cpu.interrupts_enabled = true
+    :disable_interrupts => @cpu.interrupts_enabled = false
+    :resume => {
+      next = @cpu.resume_pc
+      @cpu.interrupts_enabled = true
     }
-
-    instruction = decode(@memory.bytes().load_le64(pc)) else fail Fault.illegal_instruction
-    var next = pc +% instruction_size, cost = 1
-    match instruction {
-      :halt => return true
-      :enable_interrupts => @cpu.interrupts_enabled = true
-      :disable_interrupts => @cpu.interrupts_enabled = false
-      :resume => {
-        next = @cpu.resume_pc
-        @cpu.interrupts_enabled = true
-      }
-      :swap_resume(register) => swap(edit @cpu.resume_pc, edit @cpu.registers[Int(register)])
-      :set(to, value) => @cpu.set(to, value)
-      :add_constant(to, from, amount) => @cpu.set(to, @cpu.get(from) +% u32.wrap(amount))
-      :compute(operator, to, left, right) => {
-        @cpu.set(to, compute(operator, @cpu.get(left), @cpu.get(right)))
-      }
-      :load(width, to, base, offset) => {
-        @cpu.set(to, load(@memory, width, @cpu.get(base) +% u32.wrap(offset)))
-        cost = 2
-      }
-      :store(width, from, base, offset) => {
-        store(edit @memory, width, @cpu.get(base) +% u32.wrap(offset), @cpu.get(from))
-        cost = 2
-      }
-      :jump(distance) => next = jump_target(pc, distance)
-      :call(link, distance) => {
-        @cpu.set(link, next)
-        next = jump_target(pc, distance)
-      }
-      :jump_to(target) => next = @cpu.get(target)
-      :branch(condition, left, right, distance) => {
-        if holds(condition, @cpu.get(left), @cpu.get(right)) { next = jump_target(pc, distance) }
-      }
-      :block(block) => {
-        progress = blocks.advance(block, edit @cpu, edit @memory, deadline - @cycles)
-        if not progress.is_finished { next = pc }
-        cost = progress.cycles
-      }
+    :swap_resume(register) => swap(edit @cpu.resume_pc, edit @cpu.registers[Int(register)])
+    :set(to, value) => @cpu.set(to, value)
+    :add_constant(to, from, amount) => @cpu.set(to, @cpu.get(from) +% u32.wrap(amount))
+    :compute(operator, to, left, right) => {
+      @cpu.set(to, compute(operator, @cpu.get(left), @cpu.get(right)))
     }
-
-    @cpu.pc = next
-    @spend(cost)
+    :load(width, to, base, offset) => {
+      @cpu.set(to, load(@memory, width, @cpu.get(base) +% u32.wrap(offset)))
+      cost = 2
+    }
+    :store(width, from, base, offset) => {
+      store(edit @memory, width, @cpu.get(base) +% u32.wrap(offset), @cpu.get(from))
+      cost = 2
+    }
+    :jump(distance) => next = jump_target(pc, distance)
+    :call(link, distance) => {
+      @cpu.set(link, next)
+      next = jump_target(pc, distance)
+    }
+    :jump_to(target) => next = @cpu.get(target)
+    :branch(condition, left, right, distance) => {
+      if holds(condition, @cpu.get(left), @cpu.get(right)) { next = jump_target(pc, distance) }
+    }
+    :block(block) => {
+      progress = blocks.advance(block, edit @cpu, edit @memory, deadline - @cycles)
+      if not progress.is_finished { next = pc }
+      cost = progress.cycles
+    }
   }
 
+  @cpu.pc = next
+  @spend(cost)
   false
 }
 
