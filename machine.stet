@@ -6,9 +6,12 @@ import hint
 import ./blocks
 import ./cpu { Cpu }
 import ./fault { Fault }
-import ./instructions { Condition, Distance, Operator, Width, decode, instruction_size }
-import ./memory { Memory, MemorySize, OutOfRange, Use }
+import ./instructions {
+  Condition, Direction, Distance, Operation, Operator, Width, decode, instruction_size,
+}
+import ./memory { Memory, MemorySize, OutOfRange, Use, page_size }
 import ./queue { Cycle, Queue, no_limit }
+import ./rows
 
 // The second instruction, so a program with a handler begins by jumping over it.
 const handler_address = 8

@@ -129,6 +129,86 @@ inline fn Machine.sprint_to(
         (pc, left) = (jump_target(u32.wrap(pc), i32.wrap(constant)), left - 1)
         if pc < code_start { break } else { continue }
       }
+      0x40 => {
+        if quick_block(:move, :forward, a, b, c, edit r, edit @memory, edit pc, edit left) {
+          continue
+        }
+
+        is_simple = false
+        break
+      }
+      0x41 => {
+        if quick_block(:move, :backward, a, b, c, edit r, edit @memory, edit pc, edit left) {
+          continue
+        }
+
+        is_simple = false
+        break
+      }
+      0x42 => {
+        if quick_block(:pad, :forward, a, b, c, edit r, edit @memory, edit pc, edit left) {
+          continue
+        }
+
+        is_simple = false
+        break
+      }
+      0x43 => {
+        if quick_block(:pad, :backward, a, b, c, edit r, edit @memory, edit pc, edit left) {
+          continue
+        }
+
+        is_simple = false
+        break
+      }
+      0x44 => {
+        if quick_block(:compare, :forward, a, b, c, edit r, edit @memory, edit pc, edit left) {
+          continue
+        }
+
+        is_simple = false
+        break
+      }
+      0x45 => {
+        if quick_block(:compare, :backward, a, b, c, edit r, edit @memory, edit pc, edit left) {
+          continue
+        }
+
+        is_simple = false
+        break
+      }
+      0x46 => {
+        if quick_block(:search, :forward, a, b, c, edit r, edit @memory, edit pc, edit left) {
+          continue
+        }
+
+        is_simple = false
+        break
+      }
+      0x47 => {
+        if quick_block(:search, :backward, a, b, c, edit r, edit @memory, edit pc, edit left) {
+          continue
+        }
+
+        is_simple = false
+        break
+      }
+      0x48 => {
+        if quick_block(:translate, :forward, a, b, c, edit r, edit @memory, edit pc, edit left) {
+          continue
+        }
+
+        is_simple = false
+        break
+      }
+      0x49 => {
+        if quick_block(:translate, :backward, a, b, c, edit r, edit @memory, edit pc, edit left) {
+          continue
+        }
+
+        is_simple = false
+        break
+      }
       else => {
         is_simple = false
         break
@@ -150,4 +230,92 @@ inline fn is_usable(memory: Memory, address: u32, size: Size, use: Use) -> Bool 
   hint.cold_path()
   region = memory.region_at(address)
   region.access.allows(use) and Int(address) + size <= region.end
+}
+
+inline fn reach(memory: Memory, first: u32, size: Int, direction: Direction, use: Use) -> Bool {
+  start = rows.lowest(first, direction, 0, size)
+  end = start + size
+  if (direction == :backward and start < rows.margin) or end + rows.margin > memory.bytes().size {
+    return false
+  }
+
+  memory.page_allows(u32(start), use) and memory.page_allows(u32(end - 1), use)
+}
+
+inline fn quick_block(
+  operation: Operation,
+  direction: Direction,
+  a: Int,
+  b: Int,
+  c: Int,
+  edit r: [u32; 16],
+  edit memory: Memory,
+  edit pc: Int,
+  edit left: Int,
+) -> Bool {
+  if a == b or a == c or b == c { return false }
+  (pointer, operand, count) = (r[a], r[b], Int(r[c]))
+  cost = operation.cycles_per_byte
+  if count > 0 {
+    var size = count
+    if count > page_size or count * cost > left {
+      size = min(count, Int(u32(min(left, page_size * cost) + cost - 1) / u32(cost)))
+    }
+
+    use = if operation is :compare | :search { Use.read } else { Use.write }
+    if not reach(memory, pointer, size, direction, use) { return false }
+    if operation.operand_advances and not reach(memory, operand, size, direction, :read) {
+      return false
+    }
+
+    if operation == :translate {
+      if not reach(memory, operand, 256, :forward, :read) { return false }
+      start = rows.lowest(pointer, direction, 0, size)
+      if start < Int(operand) + 256 and operand < start + size { return false }
+    }
+
+    lowest = rows.lowest(pointer, direction, 0, size)
+    if use == :write and lowest < pc + 8 and pc < lowest + size { return false }
+    var passed = size
+    match operation {
+      :move => rows.move(edit memory.bytes(), pointer, operand, size, direction)
+      :pad => rows.pad(edit memory.bytes(), pointer, size, direction, u8.wrap(operand))
+      :translate => rows.translate(edit memory.bytes(), pointer, size, direction, operand)
+      :search => passed = rows.search(memory.bytes(), pointer, size, direction, u8.wrap(operand))
+      :compare => passed = rows.compare(memory.bytes(), pointer, operand, size, direction)
+    }
+
+    if passed < size {
+      pass(operation, direction, a, b, c, edit r, pointer, operand, count, passed)
+      left -= (passed + 1) * cost
+      pc += instruction_size
+      return true
+    }
+
+    pass(operation, direction, a, b, c, edit r, pointer, operand, count, size)
+    left -= size * cost
+    if size < count or left <= 0 { return true }
+  }
+
+  left -= 1
+  pc += instruction_size
+  true
+}
+
+inline fn pass(
+  operation: Operation,
+  direction: Direction,
+  a: Int,
+  b: Int,
+  c: Int,
+  edit r: [u32; 16],
+  pointer: u32,
+  operand: u32,
+  count: Int,
+  size: Int,
+) {
+  distance = u32.wrap(if direction == :forward { size } else { -size })
+  r[a] = pointer +% distance
+  if operation.operand_advances { r[b] = operand +% distance }
+  r[c] = u32(count - size)
 }
