@@ -52,9 +52,10 @@ pub fn Machine.run(edit self, until: Cycle = no_limit) -> Stop {
     @sprint(until)
     if @cycles >= until { break }
 
-    due = @next_interrupt()
+    due = if @cpu.interrupts_enabled { @pending.earliest() } else { no_limit }
     if due <= @cycles {
-      @take_interrupt()
+      @pending.remove(1)
+      @enter_handler()
     } else {
       has_halted = @step(min(due, until)) catch fault { return :faulted(fault) }
       if has_halted { return :halted }
@@ -64,13 +65,7 @@ pub fn Machine.run(edit self, until: Cycle = no_limit) -> Stop {
   :paused
 }
 
-// When the next interrupt will be taken, unless they're enabled or disabled before then.
-inline fn Machine.next_interrupt(self) -> Cycle {
-  if @cpu.interrupts_enabled { @pending.earliest() } else { no_limit }
-}
-
-inline fn Machine.take_interrupt(edit self) {
-  @pending.remove_earliest()
+inline fn Machine.enter_handler(edit self) {
   @cpu.resume_pc = @cpu.pc
   @cpu.pc = handler_address
   @cpu.interrupts_enabled = false

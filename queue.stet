@@ -1,36 +1,49 @@
 // The times of the interrupts that haven't been taken yet.
 
-import hint
-
 // A time, in cycles since the machine started.
 pub type Cycle = Int where it >= 0
 
 pub const no_limit: Cycle = Int.max_value()
 
-// A timer's times come in order, so they can wait in line. Only the others need a heap.
-pub type Queue { in_order: Deque<Cycle>, others: Heap<Cycle> }
+// How many times go from the heap to the line at once.
+const refill_size = 16
 
-pub fn Queue.new() -> Queue { Queue { in_order: Deque(), others: Heap() } }
+// The earliest times wait in line, in order. None in the heap is earlier than one in the line. A
+// timer's times come in order, so they never need the heap.
+pub type Queue {
+  line: List<Cycle>,
+  removed: Size,  // This many at the start of the line have been taken already.
+  later: Heap<Cycle>,
+} where removed <= line.size
+
+pub fn Queue.new() -> Queue { Queue { line: [], removed: 0, later: Heap() } }
 
 pub fn Queue.add(edit self, time: Cycle) {
-  if @in_order.last() is some(latest) and time < latest {
-    @others.push(time, is_earlier)
+  while @line.size > @removed and @line[@line.size - 1] > time {
+    @later.push(@line.remove(@line.size - 1), is_earlier)
+  }
+
+  if @later.peek() is some(next) and next < time {
+    @later.push(time, is_earlier)
   } else {
-    @in_order.push_back(time)
+    @line.push(time)
   }
 }
 
-// Returns no_limit if the queue is empty.
-pub inline fn Queue.earliest(self) -> Cycle {
-  min(@in_order.first() else no_limit, @others.peek() else no_limit)
-}
+// Returns some of the earliest times, in order. There's at least one, unless the queue is empty.
+pub fn Queue.upcoming(self) -> [Cycle] { @line[@removed..] }
 
-pub inline fn Queue.remove_earliest(edit self) {
-  if @others.peek() is some(time) and time == @earliest() {
-    hint.cold_path()
-    @others.pop(is_earlier)
-  } else {
-    @in_order.pop_front()
+// Returns no_limit if the queue is empty.
+pub fn Queue.earliest(self) -> Cycle { @upcoming().first() else no_limit }
+
+// Removes the first few of the upcoming times.
+pub fn Queue.remove(edit self, count: Size) {
+  require count <= @upcoming().size
+
+  @removed += count
+  if 2 * @removed > @line.size { @line.remove_range(0, replace(edit @removed, 0)) }
+  if @line.is_empty() {
+    while @line.size < refill_size and @later.pop(is_earlier) is some(time) { @line.push(time) }
   }
 }
 

@@ -1,16 +1,22 @@
-// A step adds a time, or if it's none, removes the earliest.
-test "times come out in order, however they went in" (steps: List<u8?>) {
-  var queue = Queue.new(), model = List<Int>()
-  for step in steps {
-    if step is some(time) {
+import random
+
+test "times come out in order, however they went in" (seed: u64) {
+  var rng = random.new(seed), queue = Queue.new(), model = List<Int>()
+  for round in 0..10 {
+    disorder = [1, 5, 1000][rng.below(3)]
+    for i in 0..rng.below(50) {
+      time = 50 * round + i + rng.below(disorder)
       queue.add(time)
       model.push(time)
-      model.sort()
-    } else {
-      queue.remove_earliest()
-      if not model.is_empty() { model.remove(0) }
     }
 
-    expect queue.earliest() == (model.first() else no_limit)
+    model.sort()
+    for _ in 0..rng.below(12) {
+      upcoming = queue.upcoming().map(time => Int(time))
+      expect model.starts_with(upcoming) and queue.earliest() == (model.first() else no_limit)
+      count = min(rng.below(20), upcoming.size)
+      queue.remove(count)
+      model.remove_range(0, count)
+    }
   }
 }

@@ -3,319 +3,292 @@
 
 part of machine
 
-// Takes steps and interrupts that begin before `until`, for as long as they're simple.
+// The next step might fault or halt, or needs the care that Machine.step takes.
+type Unusual {}
+
+// Only the first 16 are used. The rest let any byte be an index, with no mask or test.
+type Registers = [u32; 256]
+
+// Where a sprint has got to, and how many cycles are left before its deadline.
+data Runner { pc: MemorySize, left: Int }
+
+// Takes steps and interrupts that begin before `until`, and may stop before any of them.
 simd fn Machine.sprint(edit self, until: Cycle) {
+  var registers: Registers = [0; 256]
+  registers[..16].copy_from(@cpu.registers)
+  known = @pending.upcoming().size
+  var taken: Size = 0, due = @pending.earliest()
+
   // Only the host can change protection, so a region that could be run stays that way in here.
-  code = @memory.region_at(@cpu.pc)
-  if not code.access.allows(:fetch) { return }
+  var code_start: MemorySize = 0, code_end: MemorySize = 0
   while @cycles < until {
-    if @next_interrupt() <= @cycles { @take_interrupt() }
-    if not @sprint_to(min(@next_interrupt(), until), code.start, code.end) { return }
+    if @cpu.interrupts_enabled and due <= @cycles {
+      if taken == known { break }
+      @enter_handler()
+      taken += 1
+
+      // The queue may have more times than it showed, so after the last, stop when one could be
+      // due.
+      if taken < known { due = @pending.upcoming()[taken] }
+    }
+
+    pc = @cpu.pc
+    if pc % instruction_size != 0 { break }
+    if pc < code_start or pc >= code_end {
+      hint.cold_path()
+      region = @memory.region_at(pc)
+      if not region.access.allows(:fetch) { break }
+      (code_start, code_end) = (region.start, region.end)
+    }
+
+    deadline = if @cpu.interrupts_enabled { min(due, until) } else { until }
+    var runner = Runner { pc, left: deadline - @cycles }, is_unusual = false
+    runner.run(edit registers, edit @cpu, edit @memory, code_start, code_end) catch _ {
+      is_unusual = true
+    }
+
+    @cpu.pc = u32.wrap(runner.pc)
+    @cycles = deadline - runner.left
+    if is_unusual { break }
   }
+
+  @cpu.registers.copy_from(registers[..16])
+  if taken > 0 { @pending.remove(taken) }
 }
 
-// Returns true at the deadline, or once interrupts are enabled or disabled, since the deadline
-// depends on that. Returns false before a step that isn't simple.
-inline fn Machine.sprint_to(
+// Runs until the deadline, or a jump out of the code. It also returns once interrupts are enabled
+// or disabled, since the deadline depends on that.
+inline fn Runner.run(
   edit self,
-  deadline: Cycle,
+  edit r: Registers,
+  edit cpu: Cpu,
+  edit memory: Memory,
   code_start: MemorySize,
   code_end: MemorySize,
-) -> Bool {
-  var pc = Int(@cpu.pc), left = deadline - @cycles, is_simple = true
-  if pc < code_start or pc % instruction_size != 0 { return false }
-  last = min(code_end, @memory.bytes().size) - instruction_size
-  while left > 0 {
+) fails Unusual {
+  last = min(code_end, memory.bytes().size) - instruction_size
+  while @left > 0 {
+    pc = @pc
     if pc > last {
-      is_simple = false
-      break
+      if pc >= code_end { return }
+      fail Unusual {}
     }
-
-    word = Int(@memory.bytes().load_le32(pc))
-    constant = @memory.bytes().load_le32(pc + 4)
-    (a, b, c) = ((word >> 8) & 15, (word >> 16) & 15, (word >> 24) & 15)
-    edit r = @cpu.registers
 
     // A register number above 15 makes this no opcode at all.
-    match word & 0xf0f0_f0ff {
+    match memory.bytes().load_le32(pc) & 0xf0f0_f0ff {
       0x02 | 0x03 => {
-        @cpu.interrupts_enabled = (word & 1) == 0
-        pc += instruction_size
-        left -= 1
-        break
+        cpu.interrupts_enabled = memory.bytes()[pc] == 0x02
+        return @advance(1)
       }
       0x04 => {
-        @cpu.interrupts_enabled = true
-        pc = @cpu.resume_pc
-        left -= 1
-        break
+        cpu.interrupts_enabled = true
+        return @jump_to(cpu.resume_pc)
       }
-      0x05 => swap(edit @cpu.resume_pc, edit r[a])
-      0x08 => r[a] = constant
-      0x09 => r[a] = r[b] +% constant
-      0x10 => r[a] = compute(:add, r[b], r[c])
-      0x11 => r[a] = compute(:subtract, r[b], r[c])
-      0x12 => r[a] = compute(:bit_and, r[b], r[c])
-      0x13 => r[a] = compute(:bit_or, r[b], r[c])
-      0x14 => r[a] = compute(:bit_xor, r[b], r[c])
-      0x15 => r[a] = compute(:shift_left, r[b], r[c])
-      0x16 => r[a] = compute(:shift_right, r[b], r[c])
-      0x20 => {
-        address = r[b] +% constant
-        if not is_usable(@memory, address, 1, :read) {
-          is_simple = false
-          break
-        }
-
-        r[a] = @memory.bytes()[address]
-        left -= 1
+      0x05 => {
+        swap(edit cpu.resume_pc, edit r[@fields(memory).a])
+        @advance(1)
       }
-      0x21 => {
-        address = r[b] +% constant
-        if not is_usable(@memory, address, 4, :read) {
-          is_simple = false
-          break
-        }
-
-        r[a] = @memory.bytes().load_le32(address)
-        left -= 1
+      0x08 => {
+        f = @fields(memory)
+        r[f.a] = f.constant
+        @advance(1)
       }
-      0x22 => {
-        address = r[b] +% constant
-        if not is_usable(@memory, address, 1, :write) {
-          is_simple = false
-          break
-        }
-
-        @memory.bytes()[address] = u8.wrap(r[a])
-        left -= 1
+      0x09 => {
+        f = @fields(memory)
+        r[f.a] = r[f.b] +% f.constant
+        @advance(1)
       }
-      0x23 => {
-        address = r[b] +% constant
-        if not is_usable(@memory, address, 4, :write) {
-          is_simple = false
-          break
-        }
-
-        @memory.bytes().store_le32(address, r[a])
-        left -= 1
-      }
+      0x10 => @compute(:add, edit r, memory)
+      0x11 => @compute(:subtract, edit r, memory)
+      0x12 => @compute(:bit_and, edit r, memory)
+      0x13 => @compute(:bit_or, edit r, memory)
+      0x14 => @compute(:bit_xor, edit r, memory)
+      0x15 => @compute(:shift_left, edit r, memory)
+      0x16 => @compute(:shift_right, edit r, memory)
+      0x20 => @load(:byte, edit r, memory)
+      0x21 => @load(:word, edit r, memory)
+      0x22 => @store(:byte, r, edit memory)
+      0x23 => @store(:word, r, edit memory)
       0x30 => {
-        (pc, left) = (jump_target(u32.wrap(pc), i32.wrap(constant)), left - 1)
-        if pc < code_start { break } else { continue }
+        @jump(memory)
+        if @pc < code_start { return }
       }
       0x31 => {
-        r[a] = u32.wrap(pc + instruction_size)
-        (pc, left) = (jump_target(u32.wrap(pc), i32.wrap(constant)), left - 1)
-        if pc < code_start { break } else { continue }
+        r[@fields(memory).a] = u32.wrap(pc + instruction_size)
+        @jump(memory)
+        if @pc < code_start { return }
       }
       0x32 => {
-        (pc, left) = (r[a], left - 1)
-        if pc < code_start or pc % instruction_size != 0 { break } else { continue }
+        @jump_to(r[@fields(memory).a])
+        if @pc < code_start or @pc % instruction_size != 0 { return }
       }
-      0x34 => if holds(:equal, r[a], r[b]) {
-        (pc, left) = (jump_target(u32.wrap(pc), i32.wrap(constant)), left - 1)
-        if pc < code_start { break } else { continue }
-      }
-      0x35 => if holds(:not_equal, r[a], r[b]) {
-        (pc, left) = (jump_target(u32.wrap(pc), i32.wrap(constant)), left - 1)
-        if pc < code_start { break } else { continue }
-      }
-      0x36 => if holds(:below, r[a], r[b]) {
-        (pc, left) = (jump_target(u32.wrap(pc), i32.wrap(constant)), left - 1)
-        if pc < code_start { break } else { continue }
-      }
-      0x37 => if holds(:not_below, r[a], r[b]) {
-        (pc, left) = (jump_target(u32.wrap(pc), i32.wrap(constant)), left - 1)
-        if pc < code_start { break } else { continue }
-      }
-      0x40 => {
-        if quick_block(:move, :forward, a, b, c, edit r, edit @memory, edit pc, edit left) {
-          continue
-        }
-
-        is_simple = false
-        break
-      }
-      0x41 => {
-        if quick_block(:move, :backward, a, b, c, edit r, edit @memory, edit pc, edit left) {
-          continue
-        }
-
-        is_simple = false
-        break
-      }
-      0x42 => {
-        if quick_block(:pad, :forward, a, b, c, edit r, edit @memory, edit pc, edit left) {
-          continue
-        }
-
-        is_simple = false
-        break
-      }
-      0x43 => {
-        if quick_block(:pad, :backward, a, b, c, edit r, edit @memory, edit pc, edit left) {
-          continue
-        }
-
-        is_simple = false
-        break
-      }
-      0x44 => {
-        if quick_block(:compare, :forward, a, b, c, edit r, edit @memory, edit pc, edit left) {
-          continue
-        }
-
-        is_simple = false
-        break
-      }
-      0x45 => {
-        if quick_block(:compare, :backward, a, b, c, edit r, edit @memory, edit pc, edit left) {
-          continue
-        }
-
-        is_simple = false
-        break
-      }
-      0x46 => {
-        if quick_block(:search, :forward, a, b, c, edit r, edit @memory, edit pc, edit left) {
-          continue
-        }
-
-        is_simple = false
-        break
-      }
-      0x47 => {
-        if quick_block(:search, :backward, a, b, c, edit r, edit @memory, edit pc, edit left) {
-          continue
-        }
-
-        is_simple = false
-        break
-      }
-      0x48 => {
-        if quick_block(:translate, :forward, a, b, c, edit r, edit @memory, edit pc, edit left) {
-          continue
-        }
-
-        is_simple = false
-        break
-      }
-      0x49 => {
-        if quick_block(:translate, :backward, a, b, c, edit r, edit @memory, edit pc, edit left) {
-          continue
-        }
-
-        is_simple = false
-        break
-      }
-      else => {
-        is_simple = false
-        break
-      }
+      0x34 => if @branch(:equal, r, memory) and @pc < code_start { return }
+      0x35 => if @branch(:not_equal, r, memory) and @pc < code_start { return }
+      0x36 => if @branch(:below, r, memory) and @pc < code_start { return }
+      0x37 => if @branch(:not_below, r, memory) and @pc < code_start { return }
+      0x40 => @block(:move, :forward, edit r, edit memory)
+      0x41 => @block(:move, :backward, edit r, edit memory)
+      0x42 => @block(:pad, :forward, edit r, edit memory)
+      0x43 => @block(:pad, :backward, edit r, edit memory)
+      0x44 => @block(:compare, :forward, edit r, edit memory)
+      0x45 => @block(:compare, :backward, edit r, edit memory)
+      0x46 => @block(:search, :forward, edit r, edit memory)
+      0x47 => @block(:search, :backward, edit r, edit memory)
+      0x48 => @block(:translate, :forward, edit r, edit memory)
+      0x49 => @block(:translate, :backward, edit r, edit memory)
+      else => fail Unusual {}
     }
+  }
+}
 
-    pc += instruction_size
-    left -= 1
+data Fields { a: u8, b: u8, c: u8, constant: u32 }
+
+// Each instruction reads just the fields that it uses, which is quicker than unpacking them all.
+inline fn Runner.fields(self, memory: Memory) -> Fields {
+  bytes = memory.bytes()
+  Fields {
+    a: bytes[@pc + 1],
+    b: bytes[@pc + 2],
+    c: bytes[@pc + 3],
+    constant: bytes.load_le32(@pc + 4),
+  }
+}
+
+inline fn Runner.advance(edit self, cycles: Int) {
+  @pc += instruction_size
+  @left -= cycles
+}
+
+inline fn Runner.jump_to(edit self, target: u32) {
+  @pc = target
+  @left -= 1
+}
+
+inline fn Runner.jump(edit self, memory: Memory) {
+  @jump_to(jump_target(u32(@pc), i32.wrap(@fields(memory).constant)))
+}
+
+// Returns whether it jumped.
+inline fn Runner.branch(edit self, condition: Condition, r: Registers, memory: Memory) -> Bool {
+  f = @fields(memory)
+  if holds(condition, r[f.a], r[f.b]) {
+    @jump(memory)
+    return true
   }
 
-  @cpu.pc = u32.wrap(pc)
-  @cycles = deadline - left
-  is_simple
+  @advance(1)
+  false
 }
 
-inline fn is_usable(memory: Memory, address: u32, size: Size, use: Use) -> Bool {
-  if address % size != 0 { return false }
-  if memory.page_allows(address, use) { return true }
-  hint.cold_path()
-  region = memory.region_at(address)
-  region.access.allows(use) and Int(address) + size <= region.end
+inline fn Runner.compute(edit self, operator: Operator, edit r: Registers, memory: Memory) {
+  f = @fields(memory)
+  r[f.a] = compute(operator, r[f.b], r[f.c])
+  @advance(1)
 }
 
-inline fn reach(memory: Memory, first: u32, size: Int, direction: Direction, use: Use) -> Bool {
+inline fn Runner.load(edit self, width: Width, edit r: Registers, memory: Memory) fails Unusual {
+  f = @fields(memory)
+  address = r[f.b] +% f.constant
+  check_aligned(memory, address, width, :read)
+  r[f.a] = if width == :byte { memory.bytes()[address] } else { memory.bytes().load_le32(address) }
+  @advance(2)
+}
+
+inline fn Runner.store(edit self, width: Width, r: Registers, edit memory: Memory) fails Unusual {
+  f = @fields(memory)
+  address = r[f.b] +% f.constant
+  check_aligned(memory, address, width, :write)
+  match width {
+    :byte => memory.bytes()[address] = u8.wrap(r[f.a])
+    :word => memory.bytes().store_le32(address, r[f.a])
+  }
+
+  @advance(2)
+}
+
+inline fn check_aligned(memory: Memory, address: u32, width: Width, use: Use) fails Unusual {
+  end = Int(address) + width.size
+  if address % width.size != 0 or end > memory.bytes().size { fail Unusual {} }
+  if not memory.page_allows(address, use) {
+    hint.cold_path()
+    if not is_in_region(memory, address, end, use) { fail Unusual {} }
+  }
+}
+
+fn is_in_region(memory: Memory, start: u32, end: Int, use: Use) -> Bool {
+  hint.no_inline()
+  region = memory.region_at(start)
+  region.access.allows(use) and end <= region.end
+}
+
+inline fn check_block(memory: Memory, first: u32, size: Int, direction: Direction, use: Use)
+    fails Unusual {
   start = rows.lowest(first, direction, 0, size)
   end = start + size
-  if (direction == :backward and start < rows.margin) or end + rows.margin > memory.bytes().size {
-    return false
+  if direction == :backward and start < rows.margin { fail Unusual {} }
+  if end + rows.margin > memory.bytes().size { fail Unusual {} }
+  if not (memory.page_allows(u32(start), use) and memory.page_allows(u32(end - 1), use)) {
+    hint.cold_path()
+    if not is_in_region(memory, u32(start), end, use) { fail Unusual {} }
   }
-
-  memory.page_allows(u32(start), use) and memory.page_allows(u32(end - 1), use)
 }
 
-inline fn quick_block(
+inline fn Runner.block(
+  edit self,
   operation: Operation,
   direction: Direction,
-  a: Int,
-  b: Int,
-  c: Int,
-  edit r: [u32; 16],
+  edit r: Registers,
   edit memory: Memory,
-  edit pc: Int,
-  edit left: Int,
-) -> Bool {
-  if a == b or a == c or b == c { return false }
-  (pointer, operand, count) = (r[a], r[b], Int(r[c]))
+) fails Unusual {
+  f = @fields(memory)
+  if f.a == f.b or f.a == f.c or f.b == f.c { fail Unusual {} }
+  (pointer, operand, count) = (r[f.a], r[f.b], Int(r[f.c]))
+  if count == 0 { return @advance(1) }
+
   cost = operation.cycles_per_byte
-  if count > 0 {
-    var size = count
-    if count > page_size or count * cost > left {
-      size = min(count, Int(u32(min(left, page_size * cost) + cost - 1) / u32(cost)))
-    }
-
-    use = if operation is :compare | :search { Use.read } else { Use.write }
-    if not reach(memory, pointer, size, direction, use) { return false }
-    if operation.operand_advances and not reach(memory, operand, size, direction, :read) {
-      return false
-    }
-
-    if operation == :translate {
-      if not reach(memory, operand, 256, :forward, :read) { return false }
-      start = rows.lowest(pointer, direction, 0, size)
-      if start < Int(operand) + 256 and operand < start + size { return false }
-    }
-
-    lowest = rows.lowest(pointer, direction, 0, size)
-    if use == :write and lowest < pc + 8 and pc < lowest + size { return false }
-    var passed = size
-    match operation {
-      :move => rows.move(edit memory.bytes(), pointer, operand, size, direction)
-      :pad => rows.pad(edit memory.bytes(), pointer, size, direction, u8.wrap(operand))
-      :translate => rows.translate(edit memory.bytes(), pointer, size, direction, operand)
-      :search => passed = rows.search(memory.bytes(), pointer, size, direction, u8.wrap(operand))
-      :compare => passed = rows.compare(memory.bytes(), pointer, operand, size, direction)
-    }
-
-    if passed < size {
-      pass(operation, direction, a, b, c, edit r, pointer, operand, count, passed)
-      left -= (passed + 1) * cost
-      pc += instruction_size
-      return true
-    }
-
-    pass(operation, direction, a, b, c, edit r, pointer, operand, count, size)
-    left -= size * cost
-    if size < count or left <= 0 { return true }
+  var size = count
+  if count > page_size or count * cost > @left {
+    size = min(count, Int(u32(min(@left, page_size * cost) + cost - 1) / u32(cost)))
   }
 
-  left -= 1
-  pc += instruction_size
-  true
+  use = if operation is :compare | :search { Use.read } else { Use.write }
+  check_block(memory, pointer, size, direction, use)
+  start = rows.lowest(pointer, direction, 0, size)
+  if use == :write and start < @pc + 8 and @pc < start + size { fail Unusual {} }
+  if operation.operand_advances { check_block(memory, operand, size, direction, :read) }
+  if operation == :translate {
+    check_block(memory, operand, 256, :forward, :read)
+    if start < Int(operand) + 256 and operand < start + size { fail Unusual {} }
+  }
+
+  var passed = size
+  match operation {
+    :move => rows.move(edit memory.bytes(), pointer, operand, size, direction)
+    :pad => rows.pad(edit memory.bytes(), pointer, size, direction, u8.wrap(operand))
+    :translate => rows.translate(edit memory.bytes(), pointer, size, direction, operand)
+    :search => passed = rows.search(memory.bytes(), pointer, size, direction, u8.wrap(operand))
+    :compare => passed = rows.compare(memory.bytes(), pointer, operand, size, direction)
+  }
+
+  if passed < size {
+    pass(operation, direction, f, edit r, passed)
+    return @advance((passed + 1) * cost)
+  }
+
+  pass(operation, direction, f, edit r, size)
+  @left -= size * cost
+  if size == count and @left > 0 { @advance(1) }
 }
 
 inline fn pass(
   operation: Operation,
   direction: Direction,
-  a: Int,
-  b: Int,
-  c: Int,
-  edit r: [u32; 16],
-  pointer: u32,
-  operand: u32,
-  count: Int,
+  f: Fields,
+  edit r: Registers,
   size: Int,
 ) {
   distance = u32.wrap(if direction == :forward { size } else { -size })
-  r[a] = pointer +% distance
-  if operation.operand_advances { r[b] = operand +% distance }
-  r[c] = u32(count - size)
+  r[f.a] = r[f.a] +% distance
+  if operation.operand_advances { r[f.b] = r[f.b] +% distance }
+  r[f.c] = r[f.c] -% u32.wrap(size)
 }
