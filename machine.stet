@@ -173,6 +173,6 @@ inline fn check_access(memory: Memory, address: u32, size: Size, use: Use) fails
   require size.is_power_of_two()
 
   if (Int(address) & (size - 1)) != 0 { fail Fault.misaligned(address) }
-  if memory.page_allows(address, use) { return }
+  if Int(address) + size <= memory.bytes().size and memory.page_allows(address, use) { return }
   if memory.first_refused(address, size, use) is some(at) { fail Fault.protected(use, at) }
 }

@@ -9,10 +9,8 @@ pub type Access = no_access | read_only | read_write
 
 pub type Use = fetch | read | write
 
-pub table Access.allows(self, use: Use) -> Bool {
-  :read_write | _               => true
-  :read_only  | :fetch or :read => true
-  _           | _               => false
+pub inline fn Access.allows(self, use: Use) -> Bool {
+  if use == :write { self == :read_write } else { self != :no_access }
 }
 
 // The addresses from start up to but not including end, which all have the same access.
@@ -41,10 +39,10 @@ const zone_count_bits = 11
 pub type Memory {
   contents: List<u8>,
   boundaries: List<Boundary>,
-  pages: List<Access>,  // For each whole page, the least access that any of its bytes has.
+  pages: List<Access>,  // For each page, the least access that any of its bytes has.
   zones: List<Int>,     // For each zone and one more, how many boundaries come before it.
   zone_bits: ZoneBits,
-} where contents.size <= address_count and pages.size == contents.size / page_size
+} where contents.size <= address_count and pages.size == contents.size / page_size + 1
   claim @boundaries.size > 0 and @boundaries[0].address == 0
   claim every boundary in @boundaries { boundary.address <= @contents.size }
   tested claim @zones.size == (@contents.size >> @zone_bits) + 2
@@ -61,7 +59,7 @@ pub fn Memory.new(size: MemorySize) -> Memory {
   Memory {
     contents: List.filled(size, u8(0)),
     boundaries: [Boundary { address: 0, access: :read_write }],
-    pages: List.filled(size / page_size, Access.read_write),
+    pages: List.filled(size / page_size + 1, Access.read_write),
     zones: List.filled_by((size >> zone_bits) + 2, zone => min(zone, 1)),
     zone_bits,
   }
@@ -106,20 +104,23 @@ fn Memory.refresh_pages(edit self, start: MemorySize, end: MemorySize, access: A
 
   (first, last) = (start / page_size, (end - 1) / page_size)
   @pages[first..last].fill(access)
-  for page in [first, last] {
-    if page < @pages.size { @pages[page] = @least_access(u32(page * page_size)) }
-  }
+  for page in [first, last] { @pages[page] = @least_access(u32(page * page_size)) }
 }
 
 fn Memory.least_access(self, page_start: u32) -> Access {
-  if @first_refused(page_start, page_size, :write) is none { return :read_write }
-  if @first_refused(page_start, page_size, :read) is none { :read_only } else { :no_access }
+  require page_start < @contents.size
+
+  size = min(page_size, @contents.size - page_start)
+  if @first_refused(page_start, size, :write) is none { return :read_write }
+  if @first_refused(page_start, size, :read) is none { :read_only } else { :no_access }
 }
 
 // Whether a program can use every byte of the page that an address is in. If not, it may still be
 // able to use that address.
-pub inline fn Memory.page_allows(self, address: u32, use: Use) -> Bool {
-  @pages.get(address / page_size) is some(access) and access.allows(use)
+pub inline fn Memory.page_allows(self, address: Int, use: Use) -> Bool {
+  require 0 <= address < @contents.size
+
+  @pages[address / page_size].allows(use)
 }
 
 // Returns the region that an address is in. What's past the end of the memory is one region.

@@ -71,13 +71,13 @@ test "pages and zones follow any changes of protection" (seed: u64) {
         expect memory.region_at(u32(address)) == Region { start, end, access: expected }
         page = address - address % page_size
         for use in Use.all {
-          var allows = page + page_size <= size
+          var allows = true
           for k, other in model {
             is_in_page = places[k] < page + page_size and places[k + 1] > page
             if is_in_page and not other.allows(use) { allows = false }
           }
 
-          expect memory.page_allows(u32(address), use) == allows
+          expect memory.page_allows(address, use) == allows
         }
       }
     }

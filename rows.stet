@@ -15,7 +15,7 @@ pub const short_size = 2 * row_size
 pub const margin = 2 * row_size
 
 // How far ahead a long block asks for the bytes that it's about to need.
-const lookahead = 2048
+const lookahead = 4096
 
 type Row = [u8; row_size]
 

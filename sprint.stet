@@ -227,7 +227,7 @@ inline fn check_block(memory: Memory, first: u32, size: Int, direction: Directio
   end = start + size
   if direction == :backward and start < rows.margin { fail Unusual {} }
   if end + rows.margin > memory.bytes().size { fail Unusual {} }
-  if not (memory.page_allows(u32(start), use) and memory.page_allows(u32(end - 1), use)) {
+  if not (memory.page_allows(start, use) and memory.page_allows(end - 1, use)) {
     hint.cold_path()
     if not is_in_region(memory, u32(start), end, use) { fail Unusual {} }
   }
@@ -277,7 +277,11 @@ inline fn Runner.block(
 
   pass(operation, direction, f, edit r, size)
   @left -= size * cost
-  if size == count and @left > 0 { @advance(1) }
+  if size < count { return }
+
+  // The hint keeps this a branch. Otherwise the next fetch would wait for the count of cycles.
+  if @left <= 0 { return hint.cold_path() }
+  @advance(1)
 }
 
 inline fn pass(
