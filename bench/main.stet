@@ -1,6 +1,6 @@
 // Times each block instruction on a megabyte, and the cases where bulk operations help least.
 
-import blockcore { Block, Direction, Instruction, Machine, Operation, assemble, move }
+import blockcore { Block, Direction, Instruction, Machine, Operation, assemble, move, translate }
 
 const megabyte = 1 << 20
 const low = 1 << 12
@@ -53,12 +53,41 @@ fn time_block(
   })
 }
 
+// With fences, each page has one protected byte.
+fn time_loop(body: [Instruction], passes: u32, has_fences: Bool = false) -> Duration {
+  var machine = looping_machine(body, passes)
+  if has_fences {
+    for address in low + 4000..high + megabyte by 4096 {
+      machine.memory.protect(u32(address), 1, :no_access)
+    }
+  }
+
+  best_time(machine, (edit _) => {})
+}
+
 // Repeats some instructions, and two more that count the passes.
-fn time_loop(body: [Instruction], passes: u32) -> Duration {
+fn looping_machine(body: [Instruction], passes: u32) -> Machine {
   var program: List<Instruction> = [:set(:r9, passes)]
   program.extend(body)
   program.extend([:add_constant(:r9, :r9, -1), :branch(:not_equal, :r9, :r0, i32(-1 - body.size))])
-  best_time(machine_for(program), (edit _) => {})
+  machine_for(program)
+}
+
+fn time_single_steps(body: [Instruction], steps: Int) -> Duration {
+  var machine = looping_machine(body, u32(steps))
+  start = Clock.monotonic()
+  for _ in 0..steps { _ = machine.run(machine.cycles + 1) }
+  Clock.monotonic() - start
+}
+
+fn time_tiny_machines(count: Int) -> Duration {
+  program = assemble([:set(:r1, 100), :set(:r3, 16), move(:r1, :r2, :r3), :halt])
+  start = Clock.monotonic()
+  for i in 0..count {
+    if blockcore.run(program, [i], 128).stop != :halted { panic("a tiny machine didn't halt") }
+  }
+
+  Clock.monotonic() - start
 }
 
 fn report(name: Str, time: Duration) {
@@ -87,7 +116,16 @@ fn main() {
 
   sixteen_bytes = [:set(:r1, low), :set(:r2, high), :set(:r3, 16), move(:r1, :r2, :r3)]
   report("65,536 moves of 16 bytes", time_loop(sixteen_bytes, megabyte / 16))
+  report(
+    "the same, in partly protected pages",
+    time_loop(sixteen_bytes, megabyte / 16, has_fences: true),
+  )
+  report("100,000 steps of those, a run for each", time_single_steps(sixteen_bytes, 100_000))
+
+  short_translate = [:set(:r1, low), :set(:r2, high), :set(:r3, 16), translate(:r1, :r2, :r3)]
+  report("65,536 translations of 16 bytes", time_loop(short_translate, megabyte / 16))
 
   one_byte: List<Instruction> = [:load(:byte, :r1, :r9, high), :store(:byte, :r1, :r9, low)]
   report("a copy loop of ordinary instructions", time_loop(one_byte, megabyte))
+  report("10,000 machines of 128 bytes", time_tiny_machines(10_000))
 }
