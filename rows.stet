@@ -181,16 +181,21 @@ inline fn count_before(mask: u64, direction: Direction) -> Int {
 // Returns at least size if nothing is found.
 inline fn find(first: Int, size: Int, direction: Direction, matches: fn(Int) -> u64) -> Int {
   var done = 0
-  loop {
-    near = matches(lowest(first, direction, done, row_size))
-    far = matches(lowest(first, direction, done + row_size, row_size))
-    if size - done <= short_size or (near | far) != 0 {
-      in_near = count_before(near, direction)
-      return done + in_near + (in_near >> 6) * count_before(far, direction)
+  var near = matches(lowest(first, direction, 0, row_size))
+  var far = matches(lowest(first, direction, row_size, row_size))
+  if (near | far) == 0 and size > short_size {
+    done = row_size + head_size(first, direction)
+    loop {
+      near = matches(lowest(first, direction, done, row_size))
+      far = matches(lowest(first, direction, done + row_size, row_size))
+      if (near | far) != 0 { break }
+      done += short_size
+      if done >= size { return size }
     }
-
-    done += if done == 0 { row_size + head_size(first, direction) } else { short_size }
   }
+
+  in_near = count_before(near, direction)
+  done + in_near + (in_near >> 6) * count_before(far, direction)
 }
 
 pub inline fn search(bytes: [u8], first: Int, size: Int, direction: Direction, value: u8) -> Int {

@@ -242,15 +242,29 @@ inline fn Runner.block(
 ) fails Unusual {
   f = @fields(memory)
   if f.a == f.b or f.a == f.c or f.b == f.c { fail Unusual {} }
-  (pointer, operand, count) = (r[f.a], r[f.b], Int(r[f.c]))
-  if count == 0 { return @advance(1) }
-
+  count = Int(r[f.c])
   cost = operation.cycles_per_byte
-  var size = count
-  if count > page_size or count * cost > @left {
+  if operation != :search and 0 < count <= rows.short_size and @left > rows.short_size * cost {
+    @stretch(operation, direction, f, count, count, edit r, edit memory)
+  } else if count > 0 {
     size = min(count, Int(u32(min(@left, page_size * cost) + cost - 1) / u32(cost)))
+    @stretch(operation, direction, f, count, size, edit r, edit memory)
+  } else {
+    @advance(1)
   }
+}
 
+inline fn Runner.stretch(
+  edit self,
+  operation: Operation,
+  direction: Direction,
+  f: Fields,
+  count: Int,
+  size: Int,
+  edit r: Registers,
+  edit memory: Memory,
+) fails Unusual {
+  (pointer, operand, cost) = (r[f.a], r[f.b], operation.cycles_per_byte)
   use = if operation is :compare | :search { Use.read } else { Use.write }
   check_block(memory, pointer, size, direction, use)
   start = rows.lowest(pointer, direction, 0, size)
