@@ -12,7 +12,7 @@ import ./fault { Fault }
 import ./instructions { Block, Direction, Register, instruction_size }
 import ./memory { Memory, Use }
 
-const table_size = 256
+pub const table_size = 256
 
 pub data Progress { cycles: Size, is_finished: Bool }
 

@@ -10,7 +10,7 @@ type Unusual {}
 type Registers = [u32; 256]
 
 // Where a sprint has got to, and how many cycles are left before its deadline.
-data Runner { pc: MemorySize, left: Int }
+data Runner { pc: MemorySize, cycles_left: Int }
 
 // Takes steps and interrupts that begin before `until`, and may stop before any of them.
 simd fn Machine.sprint(edit self, until: Cycle) {
@@ -27,8 +27,7 @@ simd fn Machine.sprint(edit self, until: Cycle) {
       @enter_handler()
       taken += 1
 
-      // The queue may have more times than it showed, so after the last, stop when one could be
-      // due.
+      // After the last known time, `due` stays in the past, which ends the sprint.
       if taken < known { due = @pending.upcoming()[taken] }
     }
 
@@ -42,13 +41,13 @@ simd fn Machine.sprint(edit self, until: Cycle) {
     }
 
     deadline = if @cpu.interrupts_enabled { min(due, until) } else { until }
-    var runner = Runner { pc, left: deadline - @cycles }, is_unusual = false
+    var runner = Runner { pc, cycles_left: deadline - @cycles }, is_unusual = false
     runner.run(edit registers, edit @cpu, edit @memory, code_start, code_end) catch _ {
       is_unusual = true
     }
 
     @cpu.pc = u32.wrap(runner.pc)
-    @cycles = deadline - runner.left
+    @cycles = deadline - runner.cycles_left
     if is_unusual { break }
   }
 
@@ -67,14 +66,15 @@ inline fn Runner.run(
   code_end: MemorySize,
 ) fails Unusual {
   last = min(code_end, memory.bytes().size) - instruction_size
-  while @left > 0 {
+  while @cycles_left > 0 {
     pc = @pc
     if pc > last {
       if pc >= code_end { return }
       fail Unusual {}
     }
 
-    // A register number above 15 makes this no opcode at all.
+    // Each opcode has its own arm, so that it takes just one jump. A register number above 15 makes
+    // this no opcode at all.
     match memory.bytes().load_le32(pc) & 0xf0f0_f0ff {
       0x02 | 0x03 => {
         cpu.interrupts_enabled = memory.bytes()[pc] == 0x02
@@ -156,12 +156,12 @@ inline fn Runner.fields(self, memory: Memory) -> Fields {
 
 inline fn Runner.advance(edit self, cycles: Int) {
   @pc += instruction_size
-  @left -= cycles
+  @cycles_left -= cycles
 }
 
 inline fn Runner.jump_to(edit self, target: u32) {
   @pc = target
-  @left -= 1
+  @cycles_left -= 1
 }
 
 inline fn Runner.jump(edit self, memory: Memory) {
@@ -206,33 +206,6 @@ inline fn Runner.store(edit self, width: Width, r: Registers, edit memory: Memor
   @advance(2)
 }
 
-inline fn check_aligned(memory: Memory, address: u32, width: Width, use: Use) fails Unusual {
-  end = Int(address) + width.size
-  if address % width.size != 0 or end > memory.bytes().size { fail Unusual {} }
-  if not memory.page_allows(address, use) {
-    hint.cold_path()
-    if not is_in_region(memory, address, end, use) { fail Unusual {} }
-  }
-}
-
-fn is_in_region(memory: Memory, start: u32, end: Int, use: Use) -> Bool {
-  hint.no_inline()
-  region = memory.region_at(start)
-  region.access.allows(use) and end <= region.end
-}
-
-inline fn check_block(memory: Memory, first: u32, size: Int, direction: Direction, use: Use)
-    fails Unusual {
-  start = rows.lowest(first, direction, 0, size)
-  end = start + size
-  if direction == :backward and start < rows.margin { fail Unusual {} }
-  if end + rows.margin > memory.bytes().size { fail Unusual {} }
-  if not (memory.page_allows(start, use) and memory.page_allows(end - 1, use)) {
-    hint.cold_path()
-    if not is_in_region(memory, u32(start), end, use) { fail Unusual {} }
-  }
-}
-
 inline fn Runner.block(
   edit self,
   operation: Operation,
@@ -242,40 +215,44 @@ inline fn Runner.block(
 ) fails Unusual {
   f = @fields(memory)
   if f.a == f.b or f.a == f.c or f.b == f.c { fail Unusual {} }
-  count = Int(r[f.c])
-  cost = operation.cycles_per_byte
-  if operation != :search and 0 < count <= rows.short_size and @left > rows.short_size * cost {
-    @stretch(operation, direction, f, count, count, edit r, edit memory)
+  (count, cost) = (Int(r[f.c]), operation.cycles_per_byte)
+
+  // A short block gets its own copy of the code, with no loops. A search's count is only a limit,
+  // so it's seldom short.
+  if operation != :search
+      and 0 < count <= rows.short_size
+      and @cycles_left > rows.short_size * cost {
+    @stretch(operation, direction, f, count, edit r, edit memory)
   } else if count > 0 {
-    size = min(count, Int(u32(min(@left, page_size * cost) + cost - 1) / u32(cost)))
-    @stretch(operation, direction, f, count, size, edit r, edit memory)
+    in_time = u32(min(@cycles_left, page_size * cost) + cost - 1) / u32(cost)
+    @stretch(operation, direction, f, min(count, Int(in_time)), edit r, edit memory)
   } else {
     @advance(1)
   }
 }
 
+// Handles the next bytes of a block, which are at most a page and all begin before the deadline.
 inline fn Runner.stretch(
   edit self,
   operation: Operation,
   direction: Direction,
   f: Fields,
-  count: Int,
-  size: Int,
+  size: Size,
   edit r: Registers,
   edit memory: Memory,
 ) fails Unusual {
-  (pointer, operand, cost) = (r[f.a], r[f.b], operation.cycles_per_byte)
+  (pointer, operand, count) = (r[f.a], r[f.b], Int(r[f.c]))
+  start = rows.lowest(pointer, direction, 0, size)
   use = if operation is :compare | :search { Use.read } else { Use.write }
   check_block(memory, pointer, size, direction, use)
-  start = rows.lowest(pointer, direction, 0, size)
-  if use == :write and start < @pc + 8 and @pc < start + size { fail Unusual {} }
+  if use == :write and overlap(start, size, @pc, instruction_size) { fail Unusual {} }
   if operation.operand_advances { check_block(memory, operand, size, direction, :read) }
   if operation == :translate {
-    check_block(memory, operand, 256, :forward, :read)
-    if start < Int(operand) + 256 and operand < start + size { fail Unusual {} }
+    check_block(memory, operand, blocks.table_size, :forward, :read)
+    if overlap(start, size, operand, blocks.table_size) { fail Unusual {} }
   }
 
-  var passed = size
+  var passed: Int = size
   match operation {
     :move => rows.move(edit memory.bytes(), pointer, operand, size, direction)
     :pad => rows.pad(edit memory.bytes(), pointer, size, direction, u8.wrap(operand))
@@ -285,28 +262,61 @@ inline fn Runner.stretch(
   }
 
   if passed < size {
-    pass(operation, direction, f, edit r, passed)
-    return @advance((passed + 1) * cost)
+    pass_bytes(operation, direction, f, count, passed, edit r)
+    return @advance((passed + 1) * operation.cycles_per_byte)
   }
 
-  pass(operation, direction, f, edit r, size)
-  @left -= size * cost
+  pass_bytes(operation, direction, f, count, size, edit r)
+  @cycles_left -= size * operation.cycles_per_byte
   if size < count { return }
 
-  // The hint keeps this a branch. Otherwise the next fetch would wait for the count of cycles.
-  if @left <= 0 { return hint.cold_path() }
+  // The step that finds a count of 0 is taken here too, if there's time. The hint keeps this a
+  // branch, as otherwise the next fetch would wait for the count of cycles.
+  if @cycles_left <= 0 { return hint.cold_path() }
   @advance(1)
 }
 
-inline fn pass(
+inline fn pass_bytes(
   operation: Operation,
   direction: Direction,
   f: Fields,
-  edit r: Registers,
+  count: Int,
   size: Int,
+  edit r: Registers,
 ) {
   distance = u32.wrap(if direction == :forward { size } else { -size })
   r[f.a] = r[f.a] +% distance
   if operation.operand_advances { r[f.b] = r[f.b] +% distance }
-  r[f.c] = r[f.c] -% u32.wrap(size)
+  r[f.c] = u32(count - size)
+}
+
+inline fn overlap(start: Int, size: Size, other_start: Int, other_size: Size) -> Bool {
+  start < other_start + other_size and other_start < start + size
+}
+
+inline fn check_aligned(memory: Memory, address: u32, width: Width, use: Use) fails Unusual {
+  end = Int(address) + width.size
+  if address % width.size != 0 or end > memory.bytes().size { fail Unusual {} }
+  if not memory.page_allows(address, use) {
+    hint.cold_path()
+    if not region_allows(memory, address, end, use) { fail Unusual {} }
+  }
+}
+
+inline fn check_block(memory: Memory, first: u32, size: Size, direction: Direction, use: Use)
+    fails Unusual {
+  proved require 0 < size <= page_size  // So there's no page between its first and its last.
+
+  if not rows.has_margin(memory.bytes(), first, size, direction) { fail Unusual {} }
+  start = rows.lowest(first, direction, 0, size)
+  if not (memory.page_allows(start, use) and memory.page_allows(start + size - 1, use)) {
+    hint.cold_path()
+    if not region_allows(memory, u32(start), start + size, use) { fail Unusual {} }
+  }
+}
+
+fn region_allows(memory: Memory, start: u32, end: Int, use: Use) -> Bool {
+  hint.no_inline()
+  region = memory.region_at(start)
+  region.access.allows(use) and end <= region.end
 }
