@@ -45,8 +45,8 @@ pub fn Machine.interrupt_at(edit self, time: Cycle) { @pending.add(time) }
 // machine started. A step that began before then is finished. Call it again to continue.
 pub fn Machine.run(edit self, until: Cycle = no_limit) -> Stop {
   // It never pauses early, and is at most 3 cycles late, since no step takes more than 4.
-  tested claim result != :paused or @cycles >= until
-  tested claim @cycles == old @cycles or @cycles < until + 4
+  claim result != :paused or @cycles >= until
+  claim @cycles == old @cycles or @cycles < until + 4
 
   while @cycles < until {
     @sprint(until)
@@ -77,7 +77,7 @@ inline fn Machine.enter_handler(edit self) {
 // whether the program halted.
 fn Machine.step(edit self, deadline: Cycle) -> Bool fails Fault {
   require @cycles < deadline
-  tested claim @cycles == old @cycles or @cycles < deadline + 4
+  claim @cycles == old @cycles or @cycles < deadline + 4
 
   pc = @cpu.pc
   check_access(@memory, pc, instruction_size, :fetch)

@@ -18,10 +18,12 @@ const lookahead = 4096
 
 type Row = [u8; row_size]
 
-// Whether a block is far enough from the ends of the bytes.
-pub inline fn has_margin(bytes: [u8], first: u32, size: Size, direction: Direction) -> Bool {
-  start = lowest(first, direction, 0, size)
-  (direction == :forward or start >= short_size) and start + size + short_size <= bytes.size
+// Whether a block is far enough from the ends of a slice with this total size.
+pub inline fn has_margin(total: Size, first: u32, size: Size, direction: Direction) -> Bool {
+  match direction {
+    :forward => Int(first) + size + short_size <= total
+    :backward => Int(first) + 1 - size >= short_size and Int(first) + 1 + short_size <= total
+  }
 }
 
 // The lowest address of some bytes that begin at an offset into a block.
@@ -30,7 +32,7 @@ pub inline fn lowest(first: u32, direction: Direction, offset: Size, size: Size)
 }
 
 pub inline fn pad(edit bytes: [u8], first: u32, size: Size, direction: Direction, value: u8) {
-  proved require has_margin(bytes, first, size, direction)
+  require has_margin(bytes.size, first, size, direction)
 
   row = [value; row_size]
   rest = visit_leading_rows(first, size, direction, (at, part) => {
@@ -42,7 +44,8 @@ pub inline fn pad(edit bytes: [u8], first: u32, size: Size, direction: Direction
 }
 
 pub inline fn move(edit bytes: [u8], to: u32, from: u32, size: Size, direction: Direction) {
-  proved require has_margin(bytes, to, size, direction), has_margin(bytes, from, size, direction)
+  require has_margin(bytes.size, to, size, direction)
+  require has_margin(bytes.size, from, size, direction)
 
   // Two rows can be loaded at once, unless a byte is read again that soon after it's written.
   distance = Int(from) - to
@@ -116,7 +119,7 @@ pub inline fn translate(
   direction: Direction,
   table_start: Size,
 ) {
-  proved require has_margin(bytes, first, size, direction), table_start + 256 <= bytes.size
+  require has_margin(bytes.size, first, size, direction), table_start + 256 <= bytes.size
 
   // A shuffle can read a table of 128 bytes.
   var lower = [u8(0); 128], upper = [u8(0); 128]
@@ -145,7 +148,7 @@ inline fn translated(row: Row, lower: [u8; 128], upper: [u8; 128]) -> Row {
 // These two return how many bytes come before the one that they find, or else at least `size`.
 
 pub inline fn search(bytes: [u8], first: u32, size: Size, direction: Direction, value: u8) -> Int {
-  proved require has_margin(bytes, first, size, direction)
+  require has_margin(bytes.size, first, size, direction)
 
   find(first, size, direction, at => {
     bytes.prefetch(ahead(at, direction))
@@ -155,7 +158,8 @@ pub inline fn search(bytes: [u8], first: u32, size: Size, direction: Direction, 
 }
 
 pub inline fn compare(bytes: [u8], left: u32, right: u32, size: Size, direction: Direction) -> Int {
-  proved require has_margin(bytes, left, size, direction), has_margin(bytes, right, size, direction)
+  require has_margin(bytes.size, left, size, direction)
+  require has_margin(bytes.size, right, size, direction)
 
   distance = Int(right) - left
   find(left, size, direction, at => {

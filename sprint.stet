@@ -47,7 +47,8 @@ simd fn Machine.sprint(edit self, until: Cycle) {
     }
 
     @cpu.pc = u32.wrap(runner.pc)
-    @cycles = deadline - runner.cycles_left
+    @cycles =
+      deadline.checked_sub(runner.cycles_left) else panic("no machine lasts for 2^63 cycles")
     if is_unusual { break }
   }
 
@@ -241,6 +242,21 @@ inline fn Runner.stretch(
   edit r: Registers,
   edit memory: Memory,
 ) fails Unusual {
+  proved require 0 < size <= page_size, size <= r[f.c]
+  proved require f.a != f.b, f.a != f.c, f.b != f.c
+  proved require (size - 1) * operation.cycles_per_byte < @cycles_left
+  claim if fails {
+    self == old self and r == old r and identical(memory, old memory)
+  }
+
+  claim pointers_match_count(operation, direction, f, old r, r)
+
+  // Each byte is paid for, and so is the step that finishes the instruction. All begin in time.
+  spec byte_cycles = operation.cycles_per_byte
+  claim old @cycles_left - @cycles_left - (Int((old r)[f.c]) - r[f.c]) * byte_cycles
+    == if @pc == old @pc { 0 } else if r[f.c] == 0 { 1 } else { byte_cycles }
+  claim (Int((old r)[f.c]) - r[f.c] - Int(@pc == old @pc)) * byte_cycles < old @cycles_left
+
   (pointer, operand, count) = (r[f.a], r[f.b], Int(r[f.c]))
   start = rows.lowest(pointer, direction, 0, size)
   use = if operation is :compare | :search { Use.read } else { Use.write }
@@ -307,7 +323,7 @@ inline fn check_block(memory: Memory, first: u32, size: Size, direction: Directi
     fails Unusual {
   proved require 0 < size <= page_size  // So there's no page between its first and its last.
 
-  if not rows.has_margin(memory.bytes(), first, size, direction) { fail Unusual {} }
+  if not rows.has_margin(memory.bytes().size, first, size, direction) { fail Unusual {} }
   start = rows.lowest(first, direction, 0, size)
   if not (memory.page_allows(start, use) and memory.page_allows(start + size - 1, use)) {
     hint.cold_path()
@@ -319,4 +335,23 @@ fn region_allows(memory: Memory, start: u32, end: Int, use: Use) -> Bool {
   hint.no_inline()
   region = memory.region_at(start)
   region.access.allows(use) and end <= region.end
+}
+
+// The pointers moved by just as many bytes as the count went down, and no other register changed.
+spec fn pointers_match_count(
+  operation: Operation,
+  direction: Direction,
+  f: Fields,
+  before: Registers,
+  after: Registers,
+) -> Bool {
+  used = Int(before[f.c]) - after[f.c]
+  distance = if direction == :forward { used } else { -used }
+  used >= 0 and every i in 0..256 {
+    if i == f.a or (i == f.b and operation.operand_advances) {
+      after[i] == (before[i] + distance).floor_mod(1 << 32)
+    } else {
+      i == f.c or after[i] == before[i]
+    }
+  }
 }
