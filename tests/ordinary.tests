@@ -98,6 +98,27 @@ test "only whole, aligned, readable instructions are run" {
   expect machine.run() == :faulted(fault) and machine.cpu.pc == target
 }
 
+test "no kind of jump gets into protected code, before it or after it" {
+  (target, distance) = each((u32(16), i32(-6)), (112, 6))
+  jump = each(
+    Instruction.jump(distance),
+    :call(:r2, distance),
+    :jump_to(:r1),
+    :resume,
+    :branch(:equal, :r0, :r0, distance),
+    :branch(:not_equal, :r0, :r1, distance),
+    :branch(:below, :r0, :r1, distance),
+    :branch(:not_below, :r0, :r0, distance),
+  )
+
+  var machine = machine_for(List.filled(16, Instruction.set(:r3, 1)))
+  machine.memory.write(64, assemble([jump]))
+  machine.memory.protect(target, 8, :no_access)
+  machine.cpu.set(:r1, target)
+  (machine.cpu.pc, machine.cpu.resume_pc) = (64, target)
+  expect machine.run(until: 100) == :faulted(:protected(:fetch, target)) and machine.cycles == 1
+}
+
 test "an endless loop pauses at the limit" {
   var machine = machine_for([:jump(0)])
   expect machine.run(until: 1000) == :paused and machine.cycles == 1000
