@@ -80,30 +80,35 @@ Before each step, if interrupts are enabled and one's time has come, the process
 A step that faults changes nothing and takes no cycles, so you can mend the cause and run again. The fault is `:illegal_instruction`, `:misaligned(address)` for a word or an instruction that isn't at a multiple of its size, or `:protected(use, address)` with the first byte that couldn't be fetched, read or written. Addresses past the end of the memory are protected.
 
 ## Speed
-These are from bench/main.stet, for 1 MiB on one core of a Xeon with AVX-512.
+Nearly everything runs in one tight loop (sprint.stet), which handles blocks in rows of 64 bytes (rows.stet). It leaves the awkward steps to a general one (machine.stet, blocks.stet and bulk.stet): those that might fault, and blocks that reach an end of the memory, their own table or their own instruction.
+
+These times are from one core of a shared Xeon with AVX-512, and vary by half from run to run. bench/records.stet is a whole emulator's load, with 8 million text records, 40,000 long blocks, 25 million interrupts and 8,000 faults. It takes 2 s, or about 5 s without AVX-512. The rest are from bench/main.stet, for 1 MiB.
 
 | Work | Time |
 |-|-|
-| Any block instruction, in either direction, overlapping or not | 15 to 65 µs |
-| Translate without AVX-512 | about 310 µs |
-| A move that's interrupted 10,000 times | 0.6 ms |
-| Moves of 16 bytes each | 2 ms |
-| A copy loop of ordinary instructions | 20 ms |
+| Any block instruction, in either direction, overlapping or not | 10 to 45 µs |
+| Translate without AVX-512 | about 280 µs |
+| Translate with part of its table protected | about 380 µs |
+| A move that's interrupted 10,000 times | 0.14 ms |
+| Moves of 16 bytes each | 0.7 ms, or 1.3 ms if their 4 KiB pages have protected bytes |
+| A copy loop of ordinary instructions | 5 ms |
+
+A call of `run` costs 20 to 30 ns. Besides the memory, its protected ranges and the waiting interrupts, a machine keeps one byte for each 4 KiB page and an index of up to 16 KiB.
 
 ## What's proved
-- The bulk copy gives the same bytes as a copy of one byte at a time, in either direction and at every overlap. The bulk translation gives each byte its entry in the table that it's handed.
 - Each time that a block instruction handles some bytes, its pointers move by just as many as its count goes down, and no other register changes. Each of those bytes is charged its cycles, and none begins after the deadline that the instruction was given.
 - A step of a block instruction that faults leaves the registers and the memory as they were.
-- A block instruction only writes in the region that its pointer is in, and only if that's writable.
+- In the general step, the bulk copy gives the same bytes as a copy of one byte at a time, in either direction and at every overlap, and the bulk translation gives each byte its entry in the table that it's handed. A block there only writes in the region that its pointer is in, and only if that's writable. For the tight loop, which runs most blocks, these are only tested.
 - A run never pauses early, and never takes the cycle count more than 3 past its limit.
-- Every instruction decodes to what was encoded.
+- Every instruction decodes to what was encoded. The tight loop reads the bytes for itself, which is only tested.
 - No program can make the emulator index out of range or overflow. The counts of cycles and interrupts are the exceptions: they're checked as it runs, and panic at 2^63. A caller that passes an argument outside its type, or one register twice to `move` and the like, is stopped by a check too.
 
 ## What's only tested
 Random programs, with random interrupts, pauses and protection, are compared with a separate model that handles one byte at a time (tests/model.tests). That and worked examples cover the rest:
+- that the tight loop moves and translates the right bytes at every overlap, and writes no protected one
 - that the right bytes and table are handed to the bulk operations, even when a block overwrites its own table or instruction
 - what pad, compare, search and the ordinary instructions compute, and a whole run's total of cycles
-- that regions match the calls of `protect`, that protected bytes aren't read, and that a fault comes at the right byte
+- that regions and pages match the calls of `protect`, that protected bytes aren't read, and that a fault comes at the right byte
 - when interrupts are taken, that they and pauses leave a block's result unchanged, and that a run with a limit always returns
 
-test/largest.sh runs each block instruction around a full 4 GiB memory.
+test/largest.sh runs each block instruction around a full 4 GiB memory, and test/records.sh checks the final state of bench/records.stet, with and without AVX-512.

@@ -1,4 +1,5 @@
-// The processor: its state, and the loop that fetches and runs its instructions.
+// The processor: its state, and a step that can run any instruction. Most are run by the quicker
+// loop in sprint.stet.
 
 part sprint
 
