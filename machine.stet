@@ -3,7 +3,6 @@
 
 part sprint
 
-import hint
 import ./blocks
 import ./cpu { Cpu }
 import ./fault { Fault }

@@ -34,7 +34,6 @@ simd fn Machine.sprint(edit self, until: Cycle) {
     pc = @cpu.pc
     if pc % instruction_size != 0 { break }
     if pc < code_start or pc >= code_end {
-      hint.cold_path()
       region = @memory.region_at(pc)
       if not region.access.allows(:fetch) { break }
       (code_start, code_end) = (region.start, region.end)
@@ -286,10 +285,8 @@ inline fn Runner.stretch(
   @cycles_left -= size * operation.cycles_per_byte
   if size < count { return }
 
-  // The step that finds a count of 0 is taken here too, if there's time. The hint keeps this a
-  // branch, as otherwise the next fetch would wait for the count of cycles.
-  if @cycles_left <= 0 { return hint.cold_path() }
-  @advance(1)
+  // The step that finds a count of 0 is taken here too, if there's time.
+  if @cycles_left > 0 { @advance(1) }
 }
 
 inline fn pass_bytes(
@@ -313,10 +310,8 @@ inline fn overlap(start: Int, size: Size, other_start: Int, other_size: Size) ->
 inline fn check_aligned(memory: Memory, address: u32, width: Width, use: Use) fails Unusual {
   end = Int(address) + width.size
   if address % width.size != 0 or end > memory.bytes().size { fail Unusual {} }
-  if not memory.page_allows(address, use) {
-    hint.cold_path()
-    if not region_allows(memory, address, end, use) { fail Unusual {} }
-  }
+  if memory.page_allows(address, use) { return }
+  if not region_allows(memory, address, end, use) { fail Unusual {} }
 }
 
 inline fn check_block(memory: Memory, first: u32, size: Size, direction: Direction, use: Use)
@@ -325,14 +320,11 @@ inline fn check_block(memory: Memory, first: u32, size: Size, direction: Directi
 
   if not rows.has_margin(memory.bytes().size, first, size, direction) { fail Unusual {} }
   start = rows.lowest(first, direction, 0, size)
-  if not (memory.page_allows(start, use) and memory.page_allows(start + size - 1, use)) {
-    hint.cold_path()
-    if not region_allows(memory, u32(start), start + size, use) { fail Unusual {} }
-  }
+  if memory.page_allows(start, use) and memory.page_allows(start + size - 1, use) { return }
+  if not region_allows(memory, u32(start), start + size, use) { fail Unusual {} }
 }
 
 fn region_allows(memory: Memory, start: u32, end: Int, use: Use) -> Bool {
-  hint.no_inline()
   region = memory.region_at(start)
   region.access.allows(use) and end <= region.end
 }
