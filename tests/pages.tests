@@ -83,6 +83,7 @@ fn random_pair(edit rng: Rng) -> Pair {
 
 test "random programs run across pages as they do on the model" (seed: u64) {
   var rng = random.new(seed)
+  disturbances = each(0, 1)
   var pair = random_pair(edit rng)
   size = pair.model.bytes.size
   for _ in 0..40 {
@@ -99,5 +100,7 @@ test "random programs run across pages as they do on the model" (seed: u64) {
       :faulted(_) => pair.skip_instruction()
       :halted => return
     }
+
+    for _ in 0..disturbances { pair.disturb(edit rng) }
   }
 }

@@ -1,6 +1,7 @@
 // Keeps a Machine and the model side by side, and expects them to agree whenever they stop.
 
 import blockcore { Access, Machine, Stop }
+import random { Rng }
 import ./model { Model }
 
 pub data Pair { machine: Machine, model: Model }
@@ -26,6 +27,33 @@ pub fn Pair.interrupt_at(edit self, time: Int) {
 pub fn Pair.skip_instruction(edit self) {
   @machine.cpu.pc = @machine.cpu.pc +% 8
   @model.pc = @model.pc +% 8
+}
+
+// Does one of the things that a host may do between runs. It aims at the bytes that the program is
+// about to use, where anything that the machine remembered from its last run would be out of date.
+pub fn Pair.disturb(edit self, edit rng: Rng) {
+  register = 1 + rng.below(4)
+  target = if rng.below(6) == 0 { @model.pc } else { @model.registers[register] }
+  spread = [1, 8, 300][rng.below(3)]
+  address = (Int(target) + rng.below(2 * spread) - spread).clamp(0, @model.bytes.size)
+  room = @model.bytes.size - address
+  match rng.below(8) {
+    0 => {
+      data = List.filled_by(min(1 + rng.below(4), room), _ => u8(rng.below(256)))
+      @machine.memory.write(u32(address), data)
+      @model.bytes[address..address + data.size].copy_from(data)
+    }
+    1 => {
+      @model.registers[register] +%= u32.wrap(rng.below(9) - 4)
+      @machine.cpu.registers[register] = @model.registers[register]
+    }
+    2 => {
+      @model.interrupts_enabled = not @model.interrupts_enabled
+      @machine.cpu.interrupts_enabled = @model.interrupts_enabled
+    }
+    3 => @interrupt_at(rng.below(@model.cycles + 10))
+    else => @protect(address, min([1, 1, 50, 5000][rng.below(4)], room), Access.all[rng.below(3)])
+  }
 }
 
 pub fn Pair.run(edit self, until: Int) -> Stop {

@@ -63,8 +63,9 @@ fn random_image(edit rng: Rng) -> List<u8> {
   image
 }
 
-// Pauses at random times, and unprotects each byte that a run faults on, as a pager would.
-fn run_to_end(edit pair: Pair, edit rng: Rng) {
+// Pauses at random times, and unprotects each byte that a run faults on, as a pager would. After
+// each run, the host also makes this many changes of its own.
+fn run_to_end(edit pair: Pair, edit rng: Rng, disturbances: Int) {
   for _ in 0..12 {
     match pair.run(pair.machine.cycles + rng.below(600)) {
       :paused => {}
@@ -73,11 +74,14 @@ fn run_to_end(edit pair: Pair, edit rng: Rng) {
       }
       :faulted(_) | :halted => return
     }
+
+    for _ in 0..disturbances { pair.disturb(edit rng) }
   }
 }
 
 test "random programs run as they do on the model" (seed: u64) {
   var rng = random.new(seed)
+  disturbances = each(0, 2)
   for _ in 0..20 {
     var pair = Pair.new(random_image(edit rng))
     for _ in 0..rng.below(5) {
@@ -87,7 +91,7 @@ test "random programs run as they do on the model" (seed: u64) {
 
     horizon = 1 + rng.below(1500)
     for _ in 0..rng.below(12) { pair.interrupt_at(rng.below(horizon)) }
-    run_to_end(edit pair, edit rng)
+    run_to_end(edit pair, edit rng, disturbances)
   }
 }
 
