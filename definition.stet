@@ -1,0 +1,196 @@
+// The processor as README.md describes it, one step and one byte at a time. Nothing runs this: the
+// emulator is proved to match it. Of the emulator's code it only calls `decode`, so that a slip
+// elsewhere can't be in both.
+
+import ./cpu { Cpu }
+import ./fault { Fault }
+import ./instructions { Block, Condition, Direction, Instruction, Operator, Register, decode }
+import ./machine { Stop }
+import ./memory { Access, Memory, Use, are_allowed, is_allowed, is_first_refused }
+
+// Everything that a step can depend on.
+pub spec data State {
+  registers: List<u32>,
+  pc: u32,
+  resume_pc: u32,
+  interrupts_enabled: Bool,
+  bytes: List<u8>,
+  accesses: List<Access>,  // One for each byte.
+  cycles: Int,
+} where registers.size == 16 and accesses.size == bytes.size and bytes.size <= 1 << 32
+
+pub spec fn state_of(cpu: Cpu, memory: Memory, cycles: Int) -> State {
+  State {
+    registers: cpu.registers,
+    pc: cpu.pc,
+    resume_pc: cpu.resume_pc,
+    interrupts_enabled: cpu.interrupts_enabled,
+    bytes: memory.bytes(),
+    accesses: memory.accesses(),
+    cycles,
+  }
+}
+
+// Returns the state after one step. A halt or a fault has no such state.
+pub spec fn State.step(self) -> State fails Stop {
+  opaque
+
+  claim if succeeds {
+    @cycles < result.cycles <= @cycles + 3 and result.accesses == @accesses
+  }
+
+  claim never fails :paused
+
+  instruction = @fetch() catch fault { fail Stop.faulted(fault) }
+  if instruction == :halt { fail Stop.halted }
+  @execute(instruction) catch fault { fail Stop.faulted(fault) }
+}
+
+// Returns the instruction at pc.
+pub spec fn State.fetch(self) -> Instruction fails Fault {
+  opaque
+
+  decode(@bytes.load_le64(@checked(@pc, 8, :fetch))) else fail Fault.illegal_instruction
+}
+
+pub spec fn State.execute(self, instruction: Instruction) -> State fails Fault {
+  match instruction {
+    :halt => self
+    :enable_interrupts => State { ..@next(1), interrupts_enabled: true }
+    :disable_interrupts => State { ..@next(1), interrupts_enabled: false }
+    :resume => State { ..@jump_to(@resume_pc), interrupts_enabled: true }
+    :swap_resume(a) => State { ..@set(a, @resume_pc).next(1), resume_pc: @get(a) }
+    :set(a, k) => @set(a, k).next(1)
+    :add_constant(a, b, k) => @set(a, wrap(@get(b) + k)).next(1)
+    :compute(operator, a, b, c) => @set(a, compute(operator, @get(b), @get(c))).next(1)
+    :load(width, a, b, k) => {
+      address = wrap(@get(b) + k)
+      @set(a, if width == :byte { @read(address) } else { @read_word(address) }).next(2)
+    }
+    :store(:byte, a, b, k) => @write(wrap(@get(b) + k), u8.wrap(@get(a))).next(2)
+    :store(:word, a, b, k) => @write_word(wrap(@get(b) + k), @get(a)).next(2)
+    :jump(k) => @jump(k)
+    :call(a, k) => @set(a, wrap(@pc + 8)).jump(k)
+    :jump_to(a) => @jump_to(@get(a))
+    :branch(condition, a, b, k) => if holds(condition, @get(a), @get(b)) {
+      @jump(k)
+    } else {
+      @next(1)
+    }
+    :block(block) => @step_block(block)
+  }
+}
+
+pub spec fn State.step_block(self, block: Block) -> State fails Fault {
+  if @get(block.count) == 0 { return @next(1) }
+  (a, b) = (@get(block.pointer), @get(block.operand))
+  match block.operation {
+    :move => @write(a, @read(b)).nudge(block.operand, block.direction).pass(block, 2)
+    :pad => @write(a, u8.wrap(b)).pass(block, 1)
+    :compare => {
+      if @read(a) != @read(b) { return @next(2) }
+      @nudge(block.operand, block.direction).pass(block, 2)
+    }
+    :search => if @read(a) == u8.wrap(b) { @next(1) } else { @pass(block, 1) }
+    :translate => @write(a, @read(wrap(b + @read(a)))).pass(block, 3)
+  }
+}
+
+// Goes past one byte of a block, and stays at the instruction.
+spec fn State.pass(self, block: Block, cost: Int) -> State {
+  moved = @nudge(block.pointer, block.direction).nudge(block.count, :backward)
+  State { ..moved, cycles: @cycles + cost }
+}
+
+spec fn State.nudge(self, register: Register, direction: Direction) -> State {
+  @set(register, wrap(@get(register) + if direction == :forward { 1 } else { -1 }))
+}
+
+// Goes on to the next instruction.
+pub spec fn State.next(self, cost: Int) -> State {
+  State { ..self, pc: wrap(@pc + 8), cycles: @cycles + cost }
+}
+
+spec fn State.jump(self, distance: Int) -> State { @jump_to(wrap(@pc + 8 * distance)) }
+
+spec fn State.jump_to(self, pc: u32) -> State { State { ..self, pc, cycles: @cycles + 1 } }
+
+pub spec fn State.get(self, register: Register) -> u32 { @registers[Int(register)] }
+
+pub spec fn State.set(self, register: Register, value: u32) -> State {
+  State { ..self, registers: @registers.with_item_at(Int(register), value) }
+}
+
+spec fn State.read(self, address: u32) -> u8 fails Fault {
+  if not is_allowed(@accesses, address, :read) { fail Fault.protected(:read, address) }
+  @bytes[address]
+}
+
+spec fn State.write(self, address: u32, byte: u8) -> State fails Fault {
+  if not is_allowed(@accesses, address, :write) { fail Fault.protected(:write, address) }
+  State { ..self, bytes: @bytes.with_item_at(address, byte) }
+}
+
+spec fn State.read_word(self, address: u32) -> u32 fails Fault {
+  @bytes.load_le32(@checked(address, 4, :read))
+}
+
+spec fn State.write_word(self, address: u32, word: u32) -> State fails Fault {
+  at = @checked(address, 4, :write)
+  State { ..self, bytes: @bytes[..at] + word.le_bytes() + @bytes[at + 4..] }
+}
+
+// A word or an instruction has to be aligned, and then faults at its first refused byte.
+spec fn State.checked(self, address: u32, size: Int, use: Use) -> u32 fails Fault {
+  require size == 4 or size == 8
+
+  if refusal(@accesses, address, size, use) is some(fault) { fail fault }
+  address
+}
+
+pub spec fn refusal(accesses: [Access], address: u32, size: Int, use: Use) -> Fault? {
+  opaque
+
+  require size == 1 or size == 4 or size == 8
+  claim match result {
+    none => address % size == 0
+      and are_allowed(accesses, address, address + size, use)
+      and address + size <= accesses.size
+    some(:misaligned(at)) => address % size != 0 and at == address
+    some(:protected(refused, at)) =>
+      address % size == 0 and refused == use and is_first_refused(accesses, address, size, use, at)
+    some(:illegal_instruction) => false
+  }
+
+  if address % size != 0 { return :misaligned(address) }
+  for at in address..address + size {
+    invariant are_allowed(accesses, address, at, use)
+
+    if not is_allowed(accesses, at, use) { return :protected(use, wrap(at)) }
+  }
+
+  none
+}
+
+spec fn compute(operator: Operator, b: u32, c: u32) -> u32 {
+  match operator {
+    :add => wrap(b + c)
+    :subtract => wrap(b - c)
+    :bit_and => b & c
+    :bit_or => b | c
+    :bit_xor => b ^ c
+    :shift_left => b <<% (c % 32)
+    :shift_right => b >> (c % 32)
+  }
+}
+
+spec fn holds(condition: Condition, a: u32, b: u32) -> Bool {
+  match condition {
+    :equal => a == b
+    :not_equal => a != b
+    :below => a < b
+    :not_below => not (a < b)
+  }
+}
+
+pub spec fn wrap(n: Int) -> u32 { u32(n.floor_mod(1 << 32)) }

@@ -1,0 +1,164 @@
+// When a stretch of bytes that's handled all at once is the same as that many of the definition's
+// steps. The tight loop and the general step both rest on this.
+
+import ../definition { State, wrap }
+import ../effects {
+  is_compare_end, is_in_block, is_moved, is_padded, is_search_end, is_translated, nth_address,
+}
+import ../instructions { Block, Direction }
+import ../memory { Access, Use, are_allowed, is_allowed }
+import ./steps { join_steps, leads_to, one_step }
+
+// The state once a block has passed n bytes, and has left these in the memory.
+pub spec fn after_passing(start: State, block: Block, n: Int, bytes: [u8]) -> State {
+  require bytes.size == start.bytes.size
+
+  (pointer, operand) = (start.get(block.pointer), start.get(block.operand))
+  moved = start
+    .set(block.pointer, wrap(nth_address(pointer, block.direction, n)))
+    .set(
+      block.operand,
+      if block.operation.operand_advances {
+        wrap(nth_address(operand, block.direction, n))
+      } else {
+        operand
+      },
+    )
+    .set(block.count, wrap(start.get(block.count) - n))
+  State { ..moved, bytes, cycles: start.cycles + n * block.operation.cycles_per_byte }
+}
+
+// The block's next n steps each pass a byte, and together they leave these in the memory. Only the
+// last may overwrite the instruction, or an entry that a translate needs.
+pub spec fn can_pass(start: State, block: Block, n: Int, bytes: [u8]) -> Bool {
+  (a, b, direction) = (start.get(block.pointer), start.get(block.operand), block.direction)
+  can_write = is_block_allowed(start.accesses, a, n, direction, :write)
+    and misses(a, n - 1, direction, start.pc, 8)
+  only_reads = is_block_allowed(start.accesses, a, n, direction, :read) and bytes == start.bytes
+  can_read_operand = is_block_allowed(start.accesses, b, n, direction, :read)
+  0 <= n <= start.get(block.count) and bytes.size == start.bytes.size and match block.operation {
+    :move => can_write and can_read_operand and is_moved(start.bytes, bytes, a, b, n, direction)
+    :pad => can_write and is_padded(start.bytes, bytes, a, n, direction, u8.wrap(b))
+    :compare =>
+      only_reads and can_read_operand and is_compare_end(start.bytes, a, b, n, direction, n)
+    :search => only_reads and is_search_end(start.bytes, a, n, direction, u8.wrap(b), n)
+    :translate => can_write
+      and has_entries(start.bytes, start.accesses, a, n, direction, b)
+      and is_translated(start.bytes, bytes, a, n, direction, b)
+  }
+}
+
+pub spec fn is_block_allowed(
+  accesses: [Access],
+  first: Int,
+  size: Int,
+  direction: Direction,
+  use: Use,
+) -> Bool {
+  lowest = if direction == :forward { first } else { first + 1 - size }
+  are_allowed(accesses, lowest, lowest + size, use)
+}
+
+// A block has none of the bytes in a range.
+pub spec fn misses(
+  first: Int,
+  size: Int,
+  direction: Direction,
+  start: Int,
+  range_size: Int,
+) -> Bool {
+  lowest = if direction == :forward { first } else { first + 1 - size }
+  size <= 0 or lowest + size <= start or start + range_size <= lowest
+}
+
+// Each byte's entry can be read, and isn't overwritten before the block's last step.
+pub spec fn has_entries(
+  bytes: [u8],
+  accesses: [Access],
+  first: Int,
+  size: Int,
+  direction: Direction,
+  table_start: u32,
+) -> Bool {
+  every at in 0..bytes.size {
+    entry = table_start +% bytes[at]
+    if is_in_block(first, size, direction, at) {
+      is_allowed(accesses, entry, :read) and not is_in_block(first, size - 1, direction, entry)
+    }
+  }
+}
+
+pub spec fn is_at(state: State, block: Block) -> Bool {
+  state.fetch() returns instruction and instruction == :block(block)
+}
+
+pub proof fn passing_is_steps(start: State, block: Block, n: Int, bytes: [u8], deadline: Int) {
+  require is_at(start, block), can_pass(start, block, n, bytes)
+  require start.cycles + (n - 1) * block.operation.cycles_per_byte < deadline
+  decreases n
+  claim leads_to(start, after_passing(start, block, n, bytes), deadline)
+
+  if n == 0 {
+    prove bytes == start.bytes by { cases block.operation }
+    prove after_passing(start, block, n, bytes).registers == start.registers
+    return
+  }
+
+  earlier = before_last(start, block, n, bytes)
+  can_pass_fewer(start, block, n, bytes)
+  passing_is_steps(start, block, n - 1, earlier, deadline)
+  (middle, end) =
+    (after_passing(start, block, n - 1, earlier), after_passing(start, block, n, bytes))
+  same_instruction(start, middle, block)
+  last_step(start, block, n, bytes)
+  block_step(middle, block, end, deadline)
+  join_steps(start, middle, end, deadline)
+}
+
+// The bytes as they were before the last of n steps.
+spec fn before_last(start: State, block: Block, n: Int, bytes: [u8]) -> [u8] {
+  require bytes.size == start.bytes.size
+
+  last = nth_address(start.get(block.pointer), block.direction, n - 1)
+  if 0 <= last < bytes.size { bytes.with_item_at(last, start.bytes[last]) } else { bytes }
+}
+
+proof fn can_pass_fewer(start: State, block: Block, n: Int, bytes: [u8]) {
+  spec earlier = before_last(start, block, n, bytes)
+
+  require n > 0, can_pass(start, block, n, bytes)
+
+  claim can_pass(start, block, n - 1, earlier) by { cases block.operation, block.direction }
+  claim every at in start.pc..start.pc + 8 { earlier.get(at) == start.bytes.get(at) } by {
+    cases block.operation
+  }
+}
+
+proof fn last_step(start: State, block: Block, n: Int, bytes: [u8]) {
+  spec middle = after_passing(start, block, n - 1, before_last(start, block, n, bytes))
+
+  require n > 0, can_pass(start, block, n, bytes)
+
+  claim middle.step_block(block) returns end and end == after_passing(start, block, n, bytes) by {
+    cases block.operation, block.direction
+  }
+}
+
+pub proof fn same_instruction(start: State, later: State, block: Block) {
+  require is_at(start, block), later.pc == start.pc, later.accesses == start.accesses
+  require every at in start.pc..start.pc + 8 { later.bytes.get(at) == start.bytes.get(at) }
+  claim is_at(later, block)
+
+  unfold start.fetch()
+  unfold later.fetch()
+  prove later.bytes.load_le64(start.pc) == start.bytes.load_le64(start.pc)
+}
+
+pub proof fn block_step(start: State, block: Block, end: State, deadline: Int) {
+  require is_at(start, block), start.cycles < deadline
+  require start.step_block(block) returns next and next == end
+  claim leads_to(start, end, deadline)
+
+  unfold start.step()
+  one_step(start, end, deadline)
+}
