@@ -10,7 +10,11 @@ import ./bulk
 import ./cpu { Cpu }
 import ./fault { Fault }
 import ./instructions { Block, Direction, Register, instruction_size }
-import ./memory { Memory, Use }
+import ./definition { State, state_of }
+import ./effects { is_compare_end, is_moved, is_padded, is_search_end, is_translated }
+import ./memory { Access, Memory, Use, is_allowed }
+import ./proofs/steps { leads_to }
+import ./proofs/stretches { has_entries, is_at, is_block_allowed, misses, stretch_is_steps }
 
 pub const table_size = 256
 
@@ -18,8 +22,13 @@ pub data Progress { cycles: Size, is_finished: Bool }
 
 // Takes at least one step of the block instruction at pc, and no step that would begin after the
 // cycles that are left have passed. A fault changes nothing.
-pub fn advance(block: Block, edit cpu: Cpu, edit memory: Memory, cycles_left: Int) -> Progress
-    fails Fault {
+pub fn advance(
+  block: Block,
+  edit cpu: Cpu,
+  edit memory: Memory,
+  cycles_left: Int,
+  now: ProofOnly<Int>,
+) -> Progress fails Fault {
   require cycles_left > 0
   claim if fails { cpu == old cpu and identical(memory, old memory) }
   claim if succeeds { result.cycles > 0 }
@@ -41,6 +50,16 @@ pub fn advance(block: Block, edit cpu: Cpu, edit memory: Memory, cycles_left: In
 
   claim if (old cpu).get(block.count) == 0 {
     succeeds and result.cycles == 1 and result.is_finished
+  }
+
+  // These are the definition's steps, and a fault is the one that its next step has.
+  spec start = state_of(old cpu, old memory, now)
+  claim cpu == Cpu { ..old cpu, registers: cpu.registers }
+  claim if fails fault { start.step_block(block) fails fault }
+  claim if succeeds and is_at(start, block) {
+    leads_to(start, result.state(cpu, memory, now), now + cycles_left)
+  } by {
+    stretch_is_steps(start, result.state(cpu, memory, now), block, now + cycles_left)
   }
 
   count = cpu.get(block.count)
@@ -76,6 +95,30 @@ data Stretch { passed: Size, is_found: Bool = false }
 
 fn move(edit memory: Memory, to: Cursor, from: Cursor, pc: u32, limit: Size) -> Stretch
     fails Fault {
+  proved require limit > 0, to.direction == from.direction
+  spec accesses = (old memory).accesses()
+  claim memory.accesses() == accesses
+  claim if fails fault {
+    identical(memory, old memory)
+      and fault
+        == (fault_at(accesses, from.address, :read) else fault_at(accesses, to.address, :write))
+  }
+
+  claim if succeeds {
+    0 < result.passed <= limit
+      and not result.is_found
+      and from.may_use(accesses, result.passed, :read)
+      and to.may_write(accesses, result.passed, pc)
+      and is_moved(
+        (old memory).bytes(),
+        memory.bytes(),
+        to.address,
+        from.address,
+        result.passed,
+        to.direction,
+      )
+  }
+
   readable = from.reach(memory, :read, limit)
   size = to.writable_reach(memory, pc, readable)
   match to.direction {
@@ -87,6 +130,27 @@ fn move(edit memory: Memory, to: Cursor, from: Cursor, pc: u32, limit: Size) -> 
 }
 
 fn pad(edit memory: Memory, to: Cursor, value: u8, pc: u32, limit: Size) -> Stretch fails Fault {
+  proved require limit > 0
+  spec accesses = (old memory).accesses()
+  claim memory.accesses() == accesses
+  claim if fails fault {
+    identical(memory, old memory) and fault == fault_at(accesses, to.address, :write)
+  }
+
+  claim if succeeds {
+    0 < result.passed <= limit
+      and not result.is_found
+      and to.may_write(accesses, result.passed, pc)
+      and is_padded(
+        (old memory).bytes(),
+        memory.bytes(),
+        to.address,
+        result.passed,
+        to.direction,
+        value,
+      )
+  }
+
   size = to.writable_reach(memory, pc, limit)
   start = to.lowest(size)
   memory.bytes()[start..start + size].fill(value)
@@ -94,6 +158,26 @@ fn pad(edit memory: Memory, to: Cursor, value: u8, pc: u32, limit: Size) -> Stre
 }
 
 fn compare(memory: Memory, left: Cursor, right: Cursor, limit: Size) -> Stretch fails Fault {
+  proved require limit > 0, left.direction == right.direction
+  spec accesses = memory.accesses()
+  claim if fails fault {
+    fault == (fault_at(accesses, left.address, :read) else fault_at(accesses, right.address, :read))
+  }
+
+  claim if succeeds {
+    0 < result.steps() <= limit
+      and left.may_use(accesses, result.steps(), :read)
+      and right.may_use(accesses, result.steps(), :read)
+      and is_compare_end(
+        memory.bytes(),
+        left.address,
+        right.address,
+        result.steps(),
+        left.direction,
+        result.passed,
+      )
+  }
+
   readable = left.reach(memory, :read, limit)
   size = right.reach(memory, :read, readable)
   (left_bytes, right_bytes) = (left.next_bytes(memory, size), right.next_bytes(memory, size))
@@ -106,6 +190,21 @@ fn compare(memory: Memory, left: Cursor, right: Cursor, limit: Size) -> Stretch 
 }
 
 fn search(memory: Memory, at: Cursor, value: u8, limit: Size) -> Stretch fails Fault {
+  proved require limit > 0
+  claim if fails fault { fault == fault_at(memory.accesses(), at.address, :read) }
+  claim if succeeds {
+    0 < result.steps() <= limit
+      and at.may_use(memory.accesses(), result.steps(), :read)
+      and is_search_end(
+        memory.bytes(),
+        at.address,
+        result.steps(),
+        at.direction,
+        value,
+        result.passed,
+      )
+  }
+
   size = at.reach(memory, :read, limit)
   bytes = at.next_bytes(memory, size)
   passed = match at.direction {
@@ -118,6 +217,33 @@ fn search(memory: Memory, at: Cursor, value: u8, limit: Size) -> Stretch fails F
 
 fn translate(edit memory: Memory, at: Cursor, table_start: u32, pc: u32, limit: Size) -> Stretch
     fails Fault {
+  proved require limit > 0
+  spec accesses = (old memory).accesses()
+  spec before = (old memory).bytes()
+  claim memory.accesses() == accesses
+  claim if fails fault {
+    identical(memory, old memory)
+      and fault
+        == (fault_at(accesses, at.address, :read)
+          else fault_at(accesses, table_start +% before[at.address], :read)
+          else fault_at(accesses, at.address, :write))
+  }
+
+  claim if succeeds {
+    0 < result.passed <= limit
+      and not result.is_found
+      and at.may_write(accesses, result.passed, pc)
+      and has_entries(before, accesses, at.address, result.passed, at.direction, table_start)
+      and is_translated(
+        before,
+        memory.bytes(),
+        at.address,
+        result.passed,
+        at.direction,
+        table_start,
+      )
+  }
+
   // A step reads its byte, reads that byte's entry and then writes, and faults in that order.
   readable = at.reach(memory, :read, min(limit, at.bytes_until(table_start, table_size)))
   lookup = Lookup.new(memory, table_start)
@@ -135,9 +261,14 @@ fn translate(edit memory: Memory, at: Cursor, table_start: u32, pc: u32, limit: 
 data Lookup { entries: [u8; table_size], is_readable: [Bool; table_size], has_gaps: Bool }
 
 fn Lookup.new(memory: Memory, start: u32) -> Lookup {
+  claim every i in 0..table_size { result.has_entry(memory, start, i) }
+
   var lookup = Lookup { entries: [0; table_size], is_readable: [true; table_size], has_gaps: false }
   var done = 0
   while done < table_size {
+    invariant 0 <= done <= table_size and every i in 0..done { lookup.has_entry(memory, start, i) }
+    invariant every i in done..table_size { lookup.is_readable[i] }
+
     at = start +% u32(done)
     region = memory.region_at(at)
     size = min(table_size - done, region.end - at)
@@ -152,6 +283,14 @@ fn Lookup.new(memory: Memory, start: u32) -> Lookup {
   }
 
   lookup
+}
+
+spec fn Lookup.has_entry(self, memory: Memory, start: u32, i: Int) -> Bool {
+  require 0 <= i < table_size
+
+  address = start +% u32(i)
+  @is_readable[i] == is_allowed(memory.accesses(), address, :read)
+    and if @is_readable[i] { @entries[i] == memory.bytes()[address] } else { @has_gaps }
 }
 
 // How many bytes come before the first whose entry can't be read.
@@ -194,6 +333,12 @@ fn Cursor.next_bytes(self, memory: Memory, size: Size) -> [u8] {
 
 // How many of the next bytes, up to a limit, are in the first one's region. They never wrap around.
 fn Cursor.reach(self, memory: Memory, use: Use, limit: Size) -> Size fails Fault {
+  claim fails == not is_allowed(memory.accesses(), @address, use)
+  claim if fails fault { fault == :protected(use, @address) }
+  claim if succeeds {
+    min(limit, 1) <= result <= limit and @may_use(memory.accesses(), result, use)
+  }
+
   region = memory.region_at(@address)
   if not region.access.allows(use) { fail Fault.protected(use, @address) }
   match @direction {
@@ -216,7 +361,28 @@ fn Cursor.bytes_until(self, start: u32, size: u32) -> Size {
   }
 }
 
-// The claims on advance are written in terms of these.
+// The claims above are written in terms of these.
+
+// The state once the caller has added the cycles, and moved pc past an instruction that's finished.
+pub spec fn Progress.state(self, cpu: Cpu, memory: Memory, began: Int) -> State {
+  state = state_of(cpu, memory, began + @cycles)
+  if @is_finished { state.next(0) } else { state }
+}
+
+spec fn Stretch.steps(self) -> Int { @passed + Int(@is_found) }
+
+spec fn fault_at(accesses: [Access], address: u32, use: Use) -> Fault? {
+  if is_allowed(accesses, address, use) { none } else { :protected(use, address) }
+}
+
+spec fn Cursor.may_use(self, accesses: [Access], size: Int, use: Use) -> Bool {
+  is_block_allowed(accesses, @address, size, @direction, use)
+}
+
+// Only the last of the bytes may be in the instruction at pc.
+spec fn Cursor.may_write(self, accesses: [Access], size: Int, pc: u32) -> Bool {
+  @may_use(accesses, size, :write) and misses(@address, size - 1, @direction, pc, 8)
+}
 
 spec fn count_used(block: Block, before: Cpu, after: Cpu) -> Int {
   Int(before.get(block.count)) - after.get(block.count)

@@ -1,12 +1,14 @@
 // Slice operations that give the same results as handling one byte at a time. A block is always
 // given by its lowest address, whichever way it's handled.
 
+import ./effects { is_moved }
 import ./plain
 
 // Copies from the lowest byte up.
 pub fn move_forward(edit bytes: [u8], to: Size, from: Size, size: Size) {
   require to + size <= bytes.size, from + size <= bytes.size
   claim same as plain.move_forward
+  claim is_moved(old bytes, bytes, to, from, size, :forward)
 
   if from < to < from + size {
     repeat_forward(edit bytes, to, from, size)
@@ -47,6 +49,7 @@ fn repeat_forward(edit bytes: [u8], to: Size, from: Size, size: Size) {
 pub fn move_backward(edit bytes: [u8], to: Size, from: Size, size: Size) {
   require to + size <= bytes.size, from + size <= bytes.size
   claim same as plain.move_backward
+  claim is_moved(old bytes, bytes, to + size - 1, from + size - 1, size, :backward)
 
   if to < from < to + size {
     repeat_backward(edit bytes, to, from, size)

@@ -5,11 +5,13 @@ part sprint
 
 import ./blocks
 import ./cpu { Cpu }
+import ./definition { State, refusal, state_of }
 import ./fault { Fault }
 import ./instructions {
   Condition, Direction, Distance, Operation, Operator, Width, decode, instruction_size,
 }
 import ./memory { Memory, MemorySize, OutOfRange, Use, page_size }
+import ./proofs/steps { leads_to, one_step }
 import ./queue { Cycle, Queue, no_limit }
 import ./rows
 
@@ -36,6 +38,9 @@ pub fn Machine.new(program: [u8], memory_size: MemorySize) -> Machine fails OutO
   memory.write(0, program)
   Machine { cpu: Cpu {}, memory, cycles: 0, interrupts_taken: 0, pending: Queue.new() }
 }
+
+// The machine as definition.stet sees it, apart from its interrupts.
+internal spec fn Machine.state(self) -> State { state_of(@cpu, @memory, @cycles) }
 
 // Schedules an interrupt. It's taken before the first step that would begin at that time or later
 // with interrupts enabled. Times may come in any order, and one that's repeated interrupts twice.
@@ -79,9 +84,23 @@ fn Machine.step(edit self, deadline: Cycle) -> Bool fails Fault {
   require @cycles < deadline
   claim @cycles == old @cycles or @cycles < deadline + 4
 
+  // It takes the definition's steps, or else halts or faults as that does and changes nothing.
+  spec start = (old self).state()
+  claim if fails fault { start.step() fails :faulted(fault) and @state() == start }
+  claim if succeeds and result { start.step() fails :halted and @state() == start }
+  claim if succeeds and not result {
+    leads_to(start, @state(), deadline) and @cycles > old @cycles
+  }
+
+  proof {
+    unfold start.step()
+    unfold start.fetch()
+  }
+
   pc = @cpu.pc
   check_access(@memory, pc, instruction_size, :fetch)
   instruction = decode(@memory.bytes().load_le64(pc)) else fail Fault.illegal_instruction
+  prove start.fetch() returns fetched and fetched == instruction
   var next = pc +% instruction_size, cost = 1
   match instruction {
     :halt => return true
@@ -115,7 +134,8 @@ fn Machine.step(edit self, deadline: Cycle) -> Bool fails Fault {
       if holds(condition, @cpu.get(left), @cpu.get(right)) { next = jump_target(pc, distance) }
     }
     :block(block) => {
-      progress = blocks.advance(block, edit @cpu, edit @memory, deadline - @cycles)
+      progress =
+        blocks.advance(block, edit @cpu, edit @memory, deadline - @cycles, proof_only(@cycles))
       if not progress.is_finished { next = pc }
       cost = progress.cycles
     }
@@ -123,6 +143,11 @@ fn Machine.step(edit self, deadline: Cycle) -> Bool fails Fault {
 
   @cpu.pc = next
   @spend(cost)
+  proof if instruction is not :block(_) {
+    prove start.execute(instruction) returns end and end == @state() by { cases instruction }
+    one_step(start, @state(), deadline)
+  }
+
   false
 }
 
@@ -171,6 +196,9 @@ fn store(edit memory: Memory, width: Width, address: u32, value: u32) fails Faul
 
 inline fn check_access(memory: Memory, address: u32, size: Size, use: Use) fails Fault {
   require size.is_power_of_two()
+  proved require size == 1 or size == 4 or size == 8
+  claim if fails fault { refusal(memory.accesses(), address, size, use) == fault }
+  claim if succeeds { refusal(memory.accesses(), address, size, use) is none }
 
   if (Int(address) & (size - 1)) != 0 { fail Fault.misaligned(address) }
   if Int(address) + size <= memory.bytes().size and memory.page_allows(address, use) { return }
