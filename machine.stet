@@ -8,10 +8,12 @@ import ./cpu { Cpu }
 import ./definition { State, refusal, state_of }
 import ./fault { Fault }
 import ./instructions {
-  Condition, Direction, Distance, Operation, Operator, Width, decode, instruction_size,
+  Block, Condition, Direction, Distance, Operation, Operator, Register, Width, decode,
+  instruction_size,
 }
-import ./memory { Memory, MemorySize, OutOfRange, Use, page_size }
+import ./memory { Memory, MemorySize, OutOfRange, Use, are_allowed, page_size }
 import ./proofs/steps { leads_to, one_step }
+import ./proofs/stretches { is_at, is_block_allowed, is_next, is_stretch, one_more_step }
 import ./queue { Cycle, Queue, no_limit }
 import ./rows
 

@@ -10,10 +10,17 @@ type Unusual {}
 type Registers = [u32; 256]
 
 // Where a sprint has got to, and how many cycles are left before its deadline.
-data Runner { pc: MemorySize, cycles_left: Int }
+data Runner { pc: MemorySize, cycles_left: Int, deadline: ProofOnly<Cycle> }
+
+// The state that the machine would have if the sprint ended now.
+spec fn Runner.state(self, r: Registers, cpu: Cpu, memory: Memory) -> State {
+  State { ..state_of(cpu, memory, @deadline - @cycles_left), registers: r[..16], pc: u32.wrap(@pc) }
+}
 
 // Takes steps and interrupts that begin before `until`, and may stop before any of them.
 simd fn Machine.sprint(edit self, until: Cycle) {
+  claim @cycles == old @cycles or @cycles < until + 4
+
   var registers: Registers = [0; 256]
   registers[..16].copy_from(@cpu.registers)
   known = @pending.upcoming().size
@@ -22,6 +29,9 @@ simd fn Machine.sprint(edit self, until: Cycle) {
   // Only the host can change protection, so a region that could be run stays that way in here.
   var code_start: MemorySize = 0, code_end: MemorySize = 0
   while @cycles < until {
+    invariant are_allowed(@memory.accesses(), code_start, code_end, :fetch)
+    invariant @cycles == old @cycles or @cycles < until + 4
+
     if @cpu.interrupts_enabled and due <= @cycles {
       if taken == known { break }
       @enter_handler()
@@ -40,7 +50,8 @@ simd fn Machine.sprint(edit self, until: Cycle) {
     }
 
     deadline = if @cpu.interrupts_enabled { min(due, until) } else { until }
-    var runner = Runner { pc, cycles_left: deadline - @cycles }, is_unusual = false
+    var runner = Runner { pc, cycles_left: deadline - @cycles, deadline: proof_only(deadline) }
+    var is_unusual = false
     runner.run(edit registers, edit @cpu, edit @memory, code_start, code_end) catch _ {
       is_unusual = true
     }
@@ -65,12 +76,32 @@ inline fn Runner.run(
   code_start: MemorySize,
   code_end: MemorySize,
 ) fails Unusual {
+  spec start = (old self).state(old r, old cpu, old memory)
+  proved require @pc % instruction_size == 0 and code_start <= @pc < code_end
+  proved require are_allowed(memory.accesses(), code_start, code_end, :fetch)
+
+  // However it ends, it has only taken the definition's steps.
+  claim leads_to(start, @state(r, cpu, memory), @deadline) and @deadline == old @deadline
+  claim if succeeds and old @cycles_left > 0 { @cycles_left < old @cycles_left }
+
   last = min(code_end, memory.bytes().size) - instruction_size
   while @cycles_left > 0 {
+    invariant @deadline == old @deadline and leads_to(start, @state(r, cpu, memory), @deadline)
+    invariant cpu.interrupts_enabled == start.interrupts_enabled
+    invariant @pc % instruction_size == 0 and code_start <= @pc
+    invariant @cycles_left < old @cycles_left
+      or (@cycles_left == old @cycles_left and @pc < code_end)
+
     pc = @pc
     if pc > last {
       if pc >= code_end { return }
       fail Unusual {}
+    }
+
+    spec now = @state(r, cpu, memory)
+    proof {
+      fetch_reads_fields(self, r, cpu, memory)
+      one_more_step(start, now, @deadline)
     }
 
     // Each opcode has its own arm, so that it takes just one jump. A register number above 15 makes
@@ -138,13 +169,24 @@ inline fn Runner.run(
       0x49 => @block(:translate, :backward, edit r, edit memory)
       else => fail Unusual {}
     }
+
+    prove is_next(now, @state(r, cpu, memory), @deadline)
   }
 }
 
 data Fields { a: u8, b: u8, c: u8, constant: u32 }
 
+spec fn Fields.block(self, operation: Operation, direction: Direction) -> Block {
+  require @a != @b, @a != @c, @b != @c, @a < 16, @b < 16, @c < 16
+
+  (pointer, operand, count) = (Register.all[@a], Register.all[@b], Register.all[@c])
+  Block { operation, direction, pointer, operand, count }
+}
+
 // Each instruction reads just the fields that it uses, which is quicker than unpacking them all.
 inline fn Runner.fields(self, memory: Memory) -> Fields {
+  require @pc + instruction_size <= memory.bytes().size
+
   bytes = memory.bytes()
   Fields {
     a: bytes[@pc + 1],
@@ -213,6 +255,21 @@ inline fn Runner.block(
   edit r: Registers,
   edit memory: Memory,
 ) fails Unusual {
+  spec fields = (old self).fields(old memory)
+  proved require @cycles_left > 0 and @pc + instruction_size <= memory.bytes().size
+  proved require fields.a < 16, fields.b < 16, fields.c < 16
+  claim if fails {
+    self == old self and r == old r and identical(memory, old memory)
+  }
+
+  claim if succeeds {
+    fields.a != fields.b and fields.a != fields.c and fields.b != fields.c and every cpu: Cpu {
+      block = fields.block(operation, direction)
+      (before, after) = ((old self).state(old r, cpu, old memory), @state(r, cpu, memory))
+      if is_at(before, block) { is_stretch(before, after, block, @deadline) }
+    }
+  }
+
   f = @fields(memory)
   if f.a == f.b or f.a == f.c or f.b == f.c { fail Unusual {} }
   (count, cost) = (Int(r[f.c]), operation.cycles_per_byte)
@@ -242,8 +299,9 @@ inline fn Runner.stretch(
   edit memory: Memory,
 ) fails Unusual {
   proved require 0 < size <= page_size, size <= r[f.c]
-  proved require f.a != f.b, f.a != f.c, f.b != f.c
+  proved require f.a != f.b, f.a != f.c, f.b != f.c, f.a < 16, f.b < 16, f.c < 16
   proved require (size - 1) * operation.cycles_per_byte < @cycles_left
+  proved require @pc + instruction_size <= memory.bytes().size
   claim if fails {
     self == old self and r == old r and identical(memory, old memory)
   }
@@ -255,6 +313,13 @@ inline fn Runner.stretch(
   claim old @cycles_left - @cycles_left - (Int((old r)[f.c]) - r[f.c]) * byte_cycles
     == if @pc == old @pc { 0 } else if r[f.c] == 0 { 1 } else { byte_cycles }
   claim (Int((old r)[f.c]) - r[f.c] - Int(@pc == old @pc)) * byte_cycles < old @cycles_left
+
+  // These are the definition's steps, whatever the rest of the processor holds.
+  spec block = f.block(operation, direction)
+  claim every cpu: Cpu {
+    (before, after) = ((old self).state(old r, cpu, old memory), @state(r, cpu, memory))
+    if succeeds and is_at(before, block) { is_stretch(before, after, block, @deadline) }
+  }
 
   (pointer, operand, count) = (r[f.a], r[f.b], Int(r[f.c]))
   start = rows.lowest(pointer, direction, 0, size)
@@ -308,6 +373,8 @@ inline fn overlap(start: Int, size: Size, other_start: Int, other_size: Size) ->
 }
 
 inline fn check_aligned(memory: Memory, address: u32, width: Width, use: Use) fails Unusual {
+  claim if succeeds { refusal(memory.accesses(), address, width.size, use) is none }
+
   end = Int(address) + width.size
   if address % width.size != 0 or end > memory.bytes().size { fail Unusual {} }
   if memory.page_allows(address, use) { return }
@@ -317,6 +384,9 @@ inline fn check_aligned(memory: Memory, address: u32, width: Width, use: Use) fa
 inline fn check_block(memory: Memory, first: u32, size: Size, direction: Direction, use: Use)
     fails Unusual {
   proved require 0 < size <= page_size  // So there's no page between its first and its last.
+  claim if succeeds {
+    is_block_allowed(memory.accesses(), first, size, direction, use)
+  }
 
   if not rows.has_margin(memory.bytes().size, first, size, direction) { fail Unusual {} }
   start = rows.lowest(first, direction, 0, size)
@@ -346,4 +416,26 @@ spec fn pointers_match_count(
       i == f.c or after[i] == before[i]
     }
   }
+}
+
+// The opcode and the fields that the loop reads for itself are those that `decode` would find.
+proof fn fetch_reads_fields(runner: Runner, r: Registers, cpu: Cpu, memory: Memory) {
+  spec word = memory.bytes().load_le64(runner.pc)
+  spec f = runner.fields(memory)
+
+  require runner.pc % instruction_size == 0, runner.pc + instruction_size <= memory.bytes().size
+  require are_allowed(memory.accesses(), runner.pc, runner.pc + instruction_size, :fetch)
+
+  claim if decode(word) is some(instruction) {
+    runner.state(r, cpu, memory).fetch() returns fetched and fetched == instruction
+  }
+
+  claim memory.bytes().load_le32(runner.pc) & 0xf0f0_f0ff == (word & 0xff) + (word & 0xf0f0_f000)
+  claim word & 0xf0f0_f000 == 0 or word & 0xf0f0_f000 > 0xff
+  claim word & 0xff == memory.bytes()[runner.pc] and word >> 32 == f.constant
+  claim if word & 0xf0f0_f000 == 0 {
+    (word >> 8) & 15 == f.a and (word >> 16) & 15 == f.b and (word >> 24) & 15 == f.c
+  }
+
+  unfold runner.state(r, cpu, memory).fetch()
 }

@@ -204,3 +204,30 @@ pub proof fn stretch_is_steps(start: State, end: State, block: Block, deadline: 
     join_steps(start, passed, end, deadline)
   }
 }
+
+// The instruction at pc gets from one state to the other, in one step or in a stretch.
+pub spec fn is_next(now: State, next: State, deadline: Int) -> Bool {
+  instruction = now.fetch() catch _ { return false }
+  match instruction {
+    :halt => false
+    :block(block) => is_stretch(now, next, block, deadline)
+    else => now.execute(instruction) returns end and end == next
+  }
+}
+
+pub proof fn one_more_step(start: State, now: State, deadline: Int) {
+  require leads_to(start, now, deadline), now.cycles < deadline
+  require now.interrupts_enabled == start.interrupts_enabled
+  claim every next: State {
+    if is_next(now, next, deadline) { leads_to(start, next, deadline) }
+  } by {
+    unfold now.step()
+    if now.fetch() returns :block(block) {
+      stretch_is_steps(now, next, block, deadline)
+    } else {
+      one_step(now, next, deadline)
+    }
+
+    join_steps(start, now, next, deadline)
+  }
+}
