@@ -7,6 +7,7 @@ import ./fault { Fault }
 import ./instructions { Block, Condition, Direction, Instruction, Operator, Register, decode }
 import ./machine { Stop }
 import ./memory { Access, Memory, Use, are_allowed, is_allowed, is_first_refused }
+import ./queue { Cycle }
 
 // Everything that a step can depend on.
 pub spec data State {
@@ -28,6 +29,47 @@ pub spec fn state_of(cpu: Cpu, memory: Memory, cycles: Int) -> State {
     bytes: memory.bytes(),
     accesses: memory.accesses(),
     cycles,
+  }
+}
+
+// A state, and the interrupts that it has taken or has yet to take.
+pub spec data Processor {
+  state: State,
+  pending: List<Cycle>,  // The earliest is first.
+  interrupts_taken: Int,
+}
+
+pub spec data Ending { stop: Stop, processor: Processor }
+
+// Takes each step or interrupt that begins before `until`, unless the program halts or faults.
+pub spec fn Processor.run(self, until: Int) -> Ending {
+  opaque
+
+  decreases max(until - @state.cycles, 0)
+
+  if @state.cycles >= until { return Ending { stop: :paused, processor: self } }
+  if @is_interrupt_due() { return @interrupt().run(until) }
+  state = @state.step() catch stop { return Ending { stop, processor: self } }
+  Processor { ..self, state }.run(until)
+}
+
+pub spec fn Processor.is_interrupt_due(self) -> Bool {
+  @state.interrupts_enabled and @pending.size > 0 and @pending[0] <= @state.cycles
+}
+
+pub spec fn Processor.interrupt(self) -> Processor {
+  require @pending.size > 0
+
+  Processor {
+    state: State {
+      ..@state,
+      resume_pc: @state.pc,
+      pc: 8,
+      interrupts_enabled: false,
+      cycles: @state.cycles + 4,
+    },
+    pending: @pending[1..],
+    interrupts_taken: @interrupts_taken + 1,
   }
 }
 

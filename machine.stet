@@ -5,14 +5,14 @@ part sprint
 
 import ./blocks
 import ./cpu { Cpu }
-import ./definition { State, refusal, state_of }
+import ./definition { Ending, Processor, State, refusal, state_of }
 import ./fault { Fault }
 import ./instructions {
   Block, Condition, Direction, Distance, Operation, Operator, Register, Width, decode,
   instruction_size,
 }
 import ./memory { Memory, MemorySize, OutOfRange, Use, are_allowed, page_size }
-import ./proofs/steps { leads_to, one_step }
+import ./proofs/steps { leads_to, one_step, steps_are_part_of_run }
 import ./proofs/stretches { is_at, is_block_allowed, is_next, is_stretch, one_more_step }
 import ./queue { Cycle, Queue, no_limit }
 import ./rows
@@ -36,39 +36,75 @@ pub type Machine {
 
 // Makes a machine that's about to run a program, which it loads at address 0.
 pub fn Machine.new(program: [u8], memory_size: MemorySize) -> Machine fails OutOfRange {
+  claim fails == (program.size > memory_size)
+  claim if succeeds {
+    result.cpu == Cpu {}
+      and result.cycles == 0
+      and result.interrupts_taken == 0
+      and result.processor().pending.is_empty()
+      and result.memory.bytes().size == memory_size
+      and every at in 0..memory_size {
+        result.memory.bytes()[at] == (program.get(at) else 0)
+          and result.memory.accesses()[at] == :read_write
+      }
+  }
+
   var memory = Memory.new(memory_size)
   memory.write(0, program)
   Machine { cpu: Cpu {}, memory, cycles: 0, interrupts_taken: 0, pending: Queue.new() }
 }
 
-// The machine as definition.stet sees it, apart from its interrupts.
-internal spec fn Machine.state(self) -> State { state_of(@cpu, @memory, @cycles) }
+// The machine as definition.stet sees it.
+internal spec fn Machine.processor(self) -> Processor {
+  Processor { state: @state(), pending: @pending.times(), interrupts_taken: @interrupts_taken }
+}
+
+spec fn Machine.state(self) -> State { state_of(@cpu, @memory, @cycles) }
 
 // Schedules an interrupt. It's taken before the first step that would begin at that time or later
 // with interrupts enabled. Times may come in any order, and one that's repeated interrupts twice.
-pub fn Machine.interrupt_at(edit self, time: Cycle) { @pending.add(time) }
+pub fn Machine.interrupt_at(edit self, time: Cycle) {
+  spec before = (old self).processor()
+  claim is_permutation(@processor().pending, before.pending + [time])
+  claim @processor() == Processor { ..before, pending: @processor().pending }
+
+  @pending.add(time)
+}
 
 // Runs until the program halts or faults, or else pauses when `until` cycles have passed since the
 // machine started. A step that began before then is finished. Call it again to continue.
 pub fn Machine.run(edit self, until: Cycle = no_limit) -> Stop {
+  // It stops as the definition does, with the same registers, memory, cycles and interrupts.
+  spec expected = (old self).processor().run(until)
+  claim Ending { stop: result, processor: @processor() } == expected
+  claim terminates
+
   // It never pauses early, and is at most 3 cycles late, since no step takes more than 4.
   claim result != :paused or @cycles >= until
   claim @cycles == old @cycles or @cycles < until + 4
 
   while @cycles < until {
+    invariant @processor().run(until) == expected
+    decreases until - @cycles
+
     @sprint(until)
     if @cycles >= until { break }
 
+    spec before = @processor()
+    proof unfold before.run(until)
     due = if @cpu.interrupts_enabled { @pending.earliest() } else { no_limit }
     if due <= @cycles {
       @pending.remove(1)
       @enter_handler()
+      prove @processor() == before.interrupt()
     } else {
       has_halted = @step(min(due, until)) catch fault { return :faulted(fault) }
       if has_halted { return :halted }
+      proof steps_are_part_of_run(before, @state(), min(due, until), until)
     }
   }
 
+  proof unfold @processor().run(until)
   :paused
 }
 

@@ -19,7 +19,11 @@ spec fn Runner.state(self, r: Registers, cpu: Cpu, memory: Memory) -> State {
 
 // Takes steps and interrupts that begin before `until`, and may stop before any of them.
 simd fn Machine.sprint(edit self, until: Cycle) {
-  claim @cycles == old @cycles or @cycles < until + 4
+  claim @cycles == old @cycles or old @cycles < @cycles < until + 4
+
+  // The rest of the run ends as the whole of it would have.
+  spec expected = (old self).processor().run(until)
+  claim @processor().run(until) == expected
 
   var registers: Registers = [0; 256]
   registers[..16].copy_from(@cpu.registers)
@@ -30,12 +34,23 @@ simd fn Machine.sprint(edit self, until: Cycle) {
   var code_start: MemorySize = 0, code_end: MemorySize = 0
   while @cycles < until {
     invariant are_allowed(@memory.accesses(), code_start, code_end, :fetch)
-    invariant @cycles == old @cycles or @cycles < until + 4
+    invariant @cycles == old @cycles or old @cycles < @cycles < until + 4
+    invariant taken <= known and @sprinting(registers, taken).run(until) == expected
+    invariant if taken < known {
+      due == @pending.times()[taken]
+    } else {
+      due <= (@pending.times().get(taken) else no_limit)
+    }
+
+    decreases until - @cycles
 
     if @cpu.interrupts_enabled and due <= @cycles {
       if taken == known { break }
+      spec waiting = @sprinting(registers, taken)
+      proof unfold waiting.run(until)
       @enter_handler()
       taken += 1
+      prove @sprinting(registers, taken) == waiting.interrupt()
 
       // After the last known time, `due` stays in the past, which ends the sprint.
       if taken < known { due = @pending.upcoming()[taken] }
@@ -50,6 +65,7 @@ simd fn Machine.sprint(edit self, until: Cycle) {
     }
 
     deadline = if @cpu.interrupts_enabled { min(due, until) } else { until }
+    spec before = @sprinting(registers, taken)
     var runner = Runner { pc, cycles_left: deadline - @cycles, deadline: proof_only(deadline) }
     var is_unusual = false
     runner.run(edit registers, edit @cpu, edit @memory, code_start, code_end) catch _ {
@@ -59,11 +75,25 @@ simd fn Machine.sprint(edit self, until: Cycle) {
     @cpu.pc = u32.wrap(runner.pc)
     @cycles =
       deadline.checked_sub(runner.cycles_left) else panic("no machine lasts for 2^63 cycles")
+    proof steps_are_part_of_run(before, @sprinting(registers, taken).state, deadline, until)
     if is_unusual { break }
   }
 
+  spec end = @sprinting(registers, taken)
   @cpu.registers.copy_from(registers[..16])
   if taken > 0 { @pending.remove(taken) }
+  prove @processor() == end
+}
+
+// The processor during a sprint, which has its own registers and leaves the queue until the end.
+spec fn Machine.sprinting(self, registers: Registers, taken: Size) -> Processor {
+  require taken <= @pending.times().size
+
+  Processor {
+    state: State { ..@state(), registers: registers[..16] },
+    pending: @pending.times()[taken..],
+    interrupts_taken: @interrupts_taken,
+  }
 }
 
 // Runs until the deadline, or a jump out of the code. It also returns once interrupts are enabled

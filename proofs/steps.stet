@@ -1,6 +1,6 @@
 // What it means for the emulator to take several of the definition's steps at once.
 
-import ../definition { State }
+import ../definition { Processor, State }
 
 // The definition gets from one state to the other, in steps that all begin before the deadline.
 // Only the last may enable or disable interrupts, since the deadline depends on that.
@@ -37,5 +37,22 @@ pub proof fn join_steps(start: State, middle: State, end: State, deadline: Int) 
   unfold leads_to(start, end, deadline)
   if start != middle and start.step() returns next and next != middle {
     join_steps(next, middle, end, deadline)
+  }
+}
+
+// Steps that begin before the run's limit and before any interrupt is due are part of that run.
+pub proof fn steps_are_part_of_run(start: Processor, end: State, deadline: Int, until: Int) {
+  require leads_to(start.state, end, deadline), deadline <= until
+  require if start.state.interrupts_enabled and start.pending.size > 0 {
+    deadline <= start.pending[0]
+  }
+
+  decreases max(deadline - start.state.cycles, 0)
+  claim start.run(until) == Processor { ..start, state: end }.run(until)
+
+  unfold leads_to(start.state, end, deadline)
+  unfold start.run(until)
+  if start.state != end and start.state.step() returns next and next != end {
+    steps_are_part_of_run(Processor { ..start, state: next }, end, deadline, until)
   }
 }
