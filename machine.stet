@@ -11,7 +11,8 @@ import ./instructions {
   Block, Condition, Direction, Distance, Operation, Operator, Register, Width, decode,
   instruction_size,
 }
-import ./memory { Memory, MemorySize, OutOfRange, Use, are_allowed, page_size }
+import ./laws { accounts_for_interrupts, keeps_protected_bytes }
+import ./memory { Memory, MemorySize, OutOfRange, Use, are_allowed, is_allowed, page_size }
 import ./proofs/steps { leads_to, one_step, steps_are_part_of_run }
 import ./proofs/stretches { is_at, is_block_allowed, is_next, is_stretch, one_more_step }
 import ./queue { Cycle, Queue, no_limit }
@@ -75,9 +76,23 @@ pub fn Machine.interrupt_at(edit self, time: Cycle) {
 // machine started. A step that began before then is finished. Call it again to continue.
 pub fn Machine.run(edit self, until: Cycle = no_limit) -> Stop {
   // It stops as the definition does, with the same registers, memory, cycles and interrupts.
-  spec expected = (old self).processor().run(until)
+  spec start = (old self).processor()
+  spec expected = start.run(until)
   claim Ending { stop: result, processor: @processor() } == expected
   claim terminates
+
+  // It changes no protected byte, faults on no allowed one, and loses no interrupt.
+  claim keeps_protected_bytes(start.state, @state()) by {
+    laws.protected_bytes_are_kept(start, until)
+  }
+
+  claim if result is :faulted(:protected(use, address)) {
+    not is_allowed(@memory.accesses(), address, use)
+  } by {
+    laws.allowed_bytes_never_fault(start, until)
+  }
+
+  claim accounts_for_interrupts(start, @processor()) by { laws.no_interrupt_is_lost(start, until) }
 
   // It never pauses early, and is at most 3 cycles late, since no step takes more than 4.
   claim result != :paused or @cycles >= until
