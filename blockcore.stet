@@ -7,6 +7,7 @@ pub module
 must only panic explicitly
 
 import ./cpu
+import ./definition { Ending, Processor }
 import ./fault
 import ./instructions
 import ./machine
@@ -113,8 +114,22 @@ pub fn run(
   memory_size: MemorySize,
   until: Cycle = queue.no_limit,
 ) -> Outcome fails OutOfRange {
+  spec loaded = Processor.loaded(program, memory_size)
+  claim fails == (program.size > memory_size)
+  claim if succeeds {
+    Ending { stop: result.stop, processor: result.machine.processor() }
+      == Processor { ..loaded, pending: interrupt_times.sorted() }.run(until)
+  }
+
   var started = Machine.new(program, memory_size)
-  for time in interrupt_times { started.interrupt_at(time) }
+  for done, time in interrupt_times {
+    invariant started.processor() == Processor { ..loaded, pending: started.processor().pending }
+    invariant is_permutation(started.processor().pending, interrupt_times[..done])
+
+    started.interrupt_at(time)
+  }
+
+  prove started.processor().pending == interrupt_times.sorted()
   stop = started.run(until)
   Outcome { stop, machine: started }
 }

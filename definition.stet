@@ -6,7 +6,7 @@ import ./cpu { Cpu }
 import ./fault { Fault }
 import ./instructions { Block, Condition, Direction, Instruction, Operator, Register, decode }
 import ./machine { Stop }
-import ./memory { Access, Memory, Use, are_allowed, is_allowed, is_first_refused }
+import ./memory { Access, Memory, MemorySize, Use, are_allowed, is_allowed, is_first_refused }
 import ./queue { Cycle }
 
 // Everything that a step can depend on.
@@ -37,6 +37,23 @@ pub spec data Processor {
   state: State,
   pending: List<Cycle>,  // The earliest is first.
   interrupts_taken: Int,
+}
+
+// A program at address 0 of a zeroed memory, with nothing protected.
+pub spec fn Processor.loaded(program: [u8], memory_size: MemorySize) -> Processor {
+  require program.size <= memory_size
+
+  state = State {
+    registers: [0; 16],
+    pc: 0,
+    resume_pc: 0,
+    interrupts_enabled: false,
+    bytes: program + List.filled(memory_size - program.size, u8(0)),
+    accesses: List.filled(memory_size, Access.read_write),
+    cycles: 0,
+  }
+
+  Processor { state, pending: [], interrupts_taken: 0 }
 }
 
 pub spec data Ending { stop: Stop, processor: Processor }

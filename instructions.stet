@@ -77,6 +77,11 @@ pub type Instruction =
 
 // Returns the bytes of a program.
 pub fn assemble(program: [Instruction]) -> List<u8> {
+  claim result.size == program.size * instruction_size
+  claim every i, instruction in program {
+    decode(result.load_le64(i * instruction_size)) == instruction
+  }
+
   var bytes = List<u8>()
   for instruction in program { bytes.put_le64(encode(instruction)) }
   bytes
@@ -125,6 +130,15 @@ fn pack(
 
 // Returns none if the bytes aren't an instruction. Fields that it doesn't use are ignored.
 pub inline fn decode(word: u64) -> Instruction? {
+  // The only illegal instructions are those that README.md names.
+  spec fields = word.le_bytes()
+  claim (result is not none)
+    == (fields[1] < 16 and fields[2] < 16 and fields[3] < 16 and match fields[0] {
+      0x01..=0x05 | 0x08 | 0x09 | 0x10..=0x16 | 0x20..=0x23 | 0x30..=0x32 | 0x34..=0x37 => true
+      0x40..=0x49 => fields[1] != fields[2] and fields[1] != fields[3] and fields[2] != fields[3]
+      else => false
+    })
+
   if (word & 0xf0f0_f000) != 0 { return none }
   opcode = Int(word & 0xff)
   a = Register.all[Int((word >> 8) & 15)]

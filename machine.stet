@@ -38,17 +38,7 @@ pub type Machine {
 // Makes a machine that's about to run a program, which it loads at address 0.
 pub fn Machine.new(program: [u8], memory_size: MemorySize) -> Machine fails OutOfRange {
   claim fails == (program.size > memory_size)
-  claim if succeeds {
-    result.cpu == Cpu {}
-      and result.cycles == 0
-      and result.interrupts_taken == 0
-      and result.processor().pending.is_empty()
-      and result.memory.bytes().size == memory_size
-      and every at in 0..memory_size {
-        result.memory.bytes()[at] == (program.get(at) else 0)
-          and result.memory.accesses()[at] == :read_write
-      }
-  }
+  claim if succeeds { result.processor() == Processor.loaded(program, memory_size) }
 
   var memory = Memory.new(memory_size)
   memory.write(0, program)
