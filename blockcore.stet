@@ -123,7 +123,6 @@ pub fn run(
 
   var started = Machine.new(program, memory_size)
   for done, time in interrupt_times {
-    invariant started.processor() == Processor { ..loaded, pending: started.processor().pending }
     invariant is_permutation(started.processor().pending, interrupt_times[..done])
 
     started.interrupt_at(time)

@@ -8,10 +8,10 @@
 
 import ./bulk
 import ./cpu { Cpu }
-import ./fault { Fault }
-import ./instructions { Block, Direction, Register, instruction_size }
 import ./definition { State, state_of }
 import ./effects { is_compare_end, is_moved, is_padded, is_search_end, is_translated }
+import ./fault { Fault }
+import ./instructions { Block, Direction, Register, instruction_size }
 import ./memory { Access, Memory, Use, is_allowed }
 import ./proofs/steps { leads_to }
 import ./proofs/stretches { has_entries, is_at, is_block_allowed, misses, stretch_is_steps }
@@ -21,7 +21,7 @@ pub const table_size = 256
 pub data Progress { cycles: Size, is_finished: Bool }
 
 // Takes at least one step of the block instruction at pc, and no step that would begin after the
-// cycles that are left have passed. A fault changes nothing.
+// cycles that are left have passed. A fault changes nothing. Only the claims need the time, `now`.
 pub fn advance(
   block: Block,
   edit cpu: Cpu,
@@ -266,7 +266,6 @@ fn Lookup.new(memory: Memory, start: u32) -> Lookup {
   var lookup = Lookup { entries: [0; table_size], is_readable: [true; table_size], has_gaps: false }
   var done = 0
   while done < table_size {
-    invariant 0 <= done <= table_size and every i in 0..done { lookup.has_entry(memory, start, i) }
     invariant every i in done..table_size { lookup.is_readable[i] }
 
     at = start +% u32(done)

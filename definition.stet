@@ -1,6 +1,6 @@
 // The processor as README.md describes it, one step and one byte at a time. Nothing runs this: the
-// emulator is proved to match it. Of the emulator's code it only calls `decode`, so that a slip
-// elsewhere can't be in both.
+// emulator is proved to match it. A step calls none of the emulator's code but `decode`, so that a
+// slip elsewhere can't be in both.
 
 import ./cpu { Cpu }
 import ./fault { Fault }
@@ -199,7 +199,7 @@ spec fn State.write_word(self, address: u32, word: u32) -> State fails Fault {
   State { ..self, bytes: @bytes[..at] + word.le_bytes() + @bytes[at + 4..] }
 }
 
-// A word or an instruction has to be aligned, and then faults at its first refused byte.
+// Returns the address of a word or an instruction, if it may be used.
 spec fn State.checked(self, address: u32, size: Int, use: Use) -> u32 fails Fault {
   require size == 4 or size == 8
 
@@ -207,6 +207,7 @@ spec fn State.checked(self, address: u32, size: Int, use: Use) -> u32 fails Faul
   address
 }
 
+// An access has to be aligned, and then faults at its first refused byte.
 pub spec fn refusal(accesses: [Access], address: u32, size: Int, use: Use) -> Fault? {
   opaque
 

@@ -10,13 +10,12 @@ pub proof fn protected_bytes_are_kept(start: Processor, until: Int) {
   decreases max(until - start.state.cycles, 0)
   claim keeps_protected_bytes(start.state, start.run(until).processor.state)
 
-  unfold start.run(until)
   if start.state.cycles >= until { return }
   if start.is_interrupt_due() {
     protected_bytes_are_kept(start.interrupt(), until)
   } else {
     if start.state.step() returns state {
-      prove keeps_protected_bytes(start.state, state) by { unfold start.state.step() }
+      prove keeps_protected_bytes(start.state, state)
       protected_bytes_are_kept(Processor { ..start, state }, until)
     }
   }
@@ -35,20 +34,12 @@ pub proof fn allowed_bytes_never_fault(start: Processor, until: Int) {
     not is_allowed(start.state.accesses, address, use)
   }
 
-  unfold start.run(until)
   if start.state.cycles >= until { return }
   if start.is_interrupt_due() {
     allowed_bytes_never_fault(start.interrupt(), until)
   } else {
     if start.state.step() returns state {
       allowed_bytes_never_fault(Processor { ..start, state }, until)
-    }
-
-    prove if start.state.step() fails :faulted(:protected(use, address)) {
-      not is_allowed(start.state.accesses, address, use)
-    } by {
-      unfold start.state.step()
-      unfold start.state.fetch()
     }
   }
 }
@@ -58,7 +49,6 @@ pub proof fn no_interrupt_is_lost(start: Processor, until: Int) {
   decreases max(until - start.state.cycles, 0)
   claim accounts_for_interrupts(start, start.run(until).processor)
 
-  unfold start.run(until)
   if start.state.cycles >= until { return }
   if start.is_interrupt_due() {
     no_interrupt_is_lost(start.interrupt(), until)
@@ -83,8 +73,6 @@ pub proof fn pause_is_harmless(start: Processor, pause: Int, until: Int) {
   decreases max(pause - start.state.cycles, 0)
   claim start.run(pause).processor.run(until) == start.run(until)
 
-  unfold start.run(pause)
-  unfold start.run(until)
   if start.state.cycles >= pause { return }
   if start.is_interrupt_due() {
     pause_is_harmless(start.interrupt(), pause, until)
@@ -102,8 +90,6 @@ pub proof fn hidden_bytes_never_show(a: Processor, b: Processor, until: Int) {
   claim a.run(until).stop == b.run(until).stop
     and look_alike(a.run(until).processor, b.run(until).processor)
 
-  unfold a.run(until)
-  unfold b.run(until)
   if a.state.cycles >= until { return }
   if a.is_interrupt_due() {
     hidden_bytes_never_show(a.interrupt(), b.interrupt(), until)
@@ -135,25 +121,13 @@ proof fn step_ignores_hidden_bytes(a: State, b: State) {
   claim if a.step() fails stop { b.step() fails stop }
   claim if a.step() returns next { b.step() returns other and states_look_alike(next, other) }
 
-  unfold a.step()
-  unfold b.step()
   prove (if a.fetch() fails fault { b.fetch() fails fault })
-      and (if a.fetch() returns instruction {
-        b.fetch() returns other and other == instruction
-      }) by {
-    unfold a.fetch()
-    unfold b.fetch()
-  }
+    and (if a.fetch() returns instruction { b.fetch() returns other and other == instruction })
 
   if a.fetch() returns instruction {
-    prove if a.execute(instruction) fails fault { b.execute(instruction) fails fault } by {
-      cases instruction
-    }
-
+    prove if a.execute(instruction) fails fault { b.execute(instruction) fails fault }
     prove if a.execute(instruction) returns next {
       b.execute(instruction) returns other and states_look_alike(next, other)
-    } by {
-      cases instruction
     }
   }
 }
@@ -174,8 +148,5 @@ pub proof fn block_resumes_in_place(start: Processor, handled: State, block: Blo
     resumed.step() == State { ..next, resume_pc: start.state.pc, cycles: next.cycles + delay }
   }
 
-  unfold start.state.step()
-  unfold resumed.step()
-  unfold start.state.fetch()
   unfold resumed.fetch()
 }

@@ -96,7 +96,6 @@ pub fn Machine.run(edit self, until: Cycle = no_limit) -> Stop {
     if @cycles >= until { break }
 
     spec before = @processor()
-    proof unfold before.run(until)
     due = if @cpu.interrupts_enabled { @pending.earliest() } else { no_limit }
     if due <= @cycles {
       @pending.remove(1)
@@ -109,7 +108,6 @@ pub fn Machine.run(edit self, until: Cycle = no_limit) -> Stop {
     }
   }
 
-  proof unfold @processor().run(until)
   :paused
 }
 

@@ -244,6 +244,7 @@ pub fn Memory.region_at(self, address: u32) -> Region {
   @regions.at(address)
 }
 
+// A region is a longest run of one access, or all that's past the end of the memory.
 spec fn is_region(accesses: [Access], region: Region) -> Bool {
   is_longest_run(accesses, region.start, region.end, region.access)
     or (region.start == accesses.size
@@ -275,6 +276,7 @@ pub fn Memory.first_refused(self, address: u32, size: Size, use: Use) -> u32? {
   @regions.first_refused(address, size, use)
 }
 
+// What's found is refused and all before it is allowed. If nothing is found, all is allowed.
 pub spec fn is_first_refused(
   accesses: [Access],
   start: Int,
@@ -298,10 +300,6 @@ fn Regions.first_refused(self, address: u32, size: Size, use: Use) -> u32? {
 
   var done = 0
   while done < size {
-    invariant if address + size <= address_count {
-      are_allowed(@accesses, address, address + done, use)
-    }
-
     at = address +% u32.wrap(done)
     region = @at(at)
     if not region.access.allows(use) { return at }

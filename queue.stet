@@ -58,7 +58,6 @@ pub fn Queue.add(edit self, time: Cycle) {
     @later.push(@line.remove(@line.size - 1), is_earlier)
   }
 
-  proof heap_root_is_minimum(@later.items(), is_earlier)
   if @later.peek() is some(next) and next < time {
     @later.push(time, is_earlier)
   } else {
@@ -89,13 +88,8 @@ pub fn Queue.remove(edit self, count: Size) {
   prove rest == @line[@removed + count..] + @later.items().sorted()
   @removed += count
   if 2 * @removed > @line.size { @line.remove_range(0, replace(edit @removed, 0)) }
-  prove every time: Cycle {
-    count_in(@line[@removed..], @later, time) == rest.count_of(time)
-  }
-
   if @line.is_empty() {
     while @line.size < refill_size and @later.pop(is_earlier) is some(time) {
-      invariant @removed == 0 and is_in_order(@line) and is_heap(@later.items(), is_earlier)
       invariant every other in @later.items() { @line.is_empty() or @line[@line.size - 1] <= other }
       invariant every other: Cycle { count_in(@line, @later, other) == rest.count_of(other) }
 

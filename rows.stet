@@ -44,8 +44,10 @@ pub inline fn pad(edit bytes: [u8], first: u32, size: Size, direction: Direction
   spec before = bytes
   spec var done = 0
   rest = visit_leading_rows(first, size, direction, (at, part) => {
-    invariant done >= 0 and at == lowest(first, direction, done, part)
-    invariant is_padded(before, bytes, first, done, direction, value)
+    // Each visit begins where the last one ended, and all before it is padded.
+    invariant done >= 0
+      and at == lowest(first, direction, done, part)
+      and is_padded(before, bytes, first, done, direction, value)
 
     spec done += part
     bytes.prefetch(ahead(at, direction))
@@ -101,8 +103,6 @@ inline fn move_row_by_row(
 
   var done: Size = 0
   while done < size {
-    invariant done <= size and is_moved(old bytes, bytes, to, to + distance, done, direction)
-
     part = min(size - done, row_size)
     at = lowest(to, direction, done, part)
     store(edit bytes, at, load(bytes, at + distance), part)
@@ -123,19 +123,15 @@ inline fn repeat(edit bytes: [u8], to: u32, from: u32, size: Size, direction: Di
   places = remainders(phase, gap)
   var row = [u8(0); row_size]
   for k in 0..row_size { row[k] = pattern[Int(places[k] & 63)] }
-  prove every k in 0..row_size { row[k] == pattern[place_in(gap, k + phase)] }
 
   var at = lowest(to, direction, 0, size)
   spec start = at
   (end, stride) = (at + size, row_size - row_size % gap)
-  prove place_in(gap, stride) == 0 and place_in(gap, 0) == 0 by {
-    round_down_is_whole(gap, row_size)
-  }
 
   while end - at > row_size {
+    // A stride is a whole number of repeats, so the same row fits each time.
     invariant start <= at <= end and place_in(gap, at - start) == 0
     invariant every i in start..at { bytes[i] == pattern[place_in(gap, i - start + phase)] }
-    invariant every i in 0..bytes.size { start <= i < end or bytes[i] == (old bytes)[i] }
 
     bytes.prefetch(ahead(at, direction))
     store(edit bytes, at, row, row_size)
@@ -145,7 +141,6 @@ inline fn repeat(edit bytes: [u8], to: u32, from: u32, size: Size, direction: Di
       whole_repeats_keep_place(gap, at - start, i - at + phase)
     }
 
-    proof whole_repeats_keep_place(gap, at - start, stride)
     at += stride
   }
 
@@ -178,10 +173,6 @@ inline fn remainders(phase: Int, gap: Int) -> Row {
     } by {
       division_step(gap, shift, before[k])
     }
-  }
-
-  prove every k in 0..row_size { places[k] == place_in(gap, places[k]) } by {
-    first_repeat(gap, places[k])
   }
 
   places

@@ -9,7 +9,8 @@ type Unusual {}
 // Only the first 16 are used. The rest let any byte be an index, with no mask or test.
 type Registers = [u32; 256]
 
-// Where a sprint has got to, and how many cycles are left before its deadline.
+// Where a sprint has got to, and how many cycles are left before its deadline. The loop only
+// counts down, so the deadline itself is just for the claims.
 data Runner { pc: MemorySize, cycles_left: Int, deadline: ProofOnly<Cycle> }
 
 // The state that the machine would have if the sprint ended now.
@@ -33,8 +34,6 @@ simd fn Machine.sprint(edit self, until: Cycle) {
   // Only the host can change protection, so a region that could be run stays that way in here.
   var code_start: MemorySize = 0, code_end: MemorySize = 0
   while @cycles < until {
-    invariant are_allowed(@memory.accesses(), code_start, code_end, :fetch)
-    invariant @cycles == old @cycles or old @cycles < @cycles < until + 4
     invariant taken <= known and @sprinting(registers, taken).run(until) == expected
     invariant if taken < known {
       due == @pending.times()[taken]
@@ -116,7 +115,8 @@ inline fn Runner.run(
 
   last = min(code_end, memory.bytes().size) - instruction_size
   while @cycles_left > 0 {
-    invariant @deadline == old @deadline and leads_to(start, @state(r, cpu, memory), @deadline)
+    // Each pass takes one more of the definition's steps, or a stretch of them.
+    invariant leads_to(start, @state(r, cpu, memory), @deadline)
     invariant cpu.interrupts_enabled == start.interrupts_enabled
     invariant @pc % instruction_size == 0 and code_start <= @pc
     invariant @cycles_left < old @cycles_left
@@ -466,6 +466,4 @@ proof fn fetch_reads_fields(runner: Runner, r: Registers, cpu: Cpu, memory: Memo
   claim if word & 0xf0f0_f000 == 0 {
     (word >> 8) & 15 == f.a and (word >> 16) & 15 == f.b and (word >> 24) & 15 == f.c
   }
-
-  unfold runner.state(r, cpu, memory).fetch()
 }

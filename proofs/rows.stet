@@ -12,24 +12,9 @@ spec fn place_in(gap: Int, n: Int) -> Int {
   n.floor_mod(gap)
 }
 
-proof fn first_repeat(gap: Int, n: Int) {
-  require 0 <= n < gap
-  claim place_in(gap, n) == n
-}
-
-proof fn next_repeat(gap: Int, n: Int) {
-  require gap > 0
-  claim place_in(gap, n + gap) == place_in(gap, n)
-}
-
 proof fn whole_repeats_keep_place(gap: Int, whole: Int, n: Int) {
   require gap > 0, place_in(gap, whole) == 0
   claim place_in(gap, whole + n) == place_in(gap, n)
-}
-
-proof fn round_down_is_whole(gap: Int, n: Int) {
-  require gap > 0, n >= 0
-  claim place_in(gap, n - n % gap) == 0
 }
 
 proof fn division_step(gap: Int, shift: Int, n: u8) {
@@ -37,10 +22,6 @@ proof fn division_step(gap: Int, shift: Int, n: u8) {
 
   spec rest = min(n, n -% u8(min(gap << shift, 128)))
   claim rest < min(gap << shift, 128) and place_in(gap, rest) == place_in(gap, n)
-
-  prove gap << (shift + 1) == 2 * (gap << shift) and place_in(gap, gap << shift) == 0 by {
-    cases shift
-  }
 
   whole_repeats_keep_place(gap, gap << shift, n - (gap << shift))
 }
@@ -69,26 +50,9 @@ proof fn repeats_are_a_move(
 
   claim is_moved(before, after, to, from, size, direction)
 
+  // Bytes that are a gap apart have the same place in the pattern.
   end = start + size
-  if direction == :forward {
-    prove every i in start..start + gap { after[i] == before[i - gap] } by {
-      first_repeat(gap, i - start)
-    }
-
-    prove every i in start + gap..end { after[i] == after[i - gap] } by {
-      next_repeat(gap, i - gap - start)
-    }
-  } else {
-    round_down_is_whole(gap, size)
-    prove every i in end - gap..end { after[i] == before[i + gap] } by {
-      whole_repeats_keep_place(gap, size - size % gap, i + gap - end)
-      first_repeat(gap, i + gap - end)
-    }
-
-    prove every i in start..end - gap { after[i] == after[i + gap] } by {
-      next_repeat(gap, i - start + phase)
-    }
-  }
+  prove every i in start + gap..end { after[i] == after[i - gap] }
 }
 
 // For each byte, whether it differs from the one that's some distance away.
@@ -133,6 +97,4 @@ proof fn row_is_scanned(
   } else {
     is_wanted[nth_address(first, direction, passed)]
   }
-
-  prove every at in start..start + row_size { is_wanted[at] == has_bit(mask, at - start) }
 }

@@ -23,8 +23,6 @@ pub spec fn leads_to(start: State, end: State, deadline: Int) -> Bool {
 pub proof fn one_step(start: State, end: State, deadline: Int) {
   require start.cycles < deadline, start.step() returns next and next == end
   claim leads_to(start, end, deadline)
-
-  unfold leads_to(start, end, deadline)
 }
 
 pub proof fn join_steps(start: State, middle: State, end: State, deadline: Int) {
@@ -33,8 +31,6 @@ pub proof fn join_steps(start: State, middle: State, end: State, deadline: Int) 
   decreases max(deadline - start.cycles, 0)
   claim leads_to(start, end, deadline)
 
-  unfold leads_to(start, middle, deadline)
-  unfold leads_to(start, end, deadline)
   if start != middle and start.step() returns next and next != middle {
     join_steps(next, middle, end, deadline)
   }
@@ -50,8 +46,6 @@ pub proof fn steps_are_part_of_run(start: Processor, end: State, deadline: Int, 
   decreases max(deadline - start.state.cycles, 0)
   claim start.run(until) == Processor { ..start, state: end }.run(until)
 
-  unfold leads_to(start.state, end, deadline)
-  unfold start.run(until)
   if start.state != end and start.state.step() returns next and next != end {
     steps_are_part_of_run(Processor { ..start, state: next }, end, deadline, until)
   }
