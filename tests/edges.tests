@@ -65,3 +65,16 @@ test "a load, a store and a fetch see each of their own bytes, and none beyond" 
   start = pair_for(instruction, [address, 0x0102_0304, 0], 7)
   for edge in [address, address + 3, 24, 28, 31] { try_around(start, edge) }
 }
+
+// The code is far from both ends of the memory, so that the tight loop is offered the block.
+test "a block sees that it has just reached its own instruction" {
+  (operation, direction) = (each(Operation.move, :pad, :translate), each(Direction.all))
+  block = Block { operation, direction, pointer: :r1, operand: :r2, count: :r3 }
+  for last in 999..=1008 {
+    pointer = if direction == :forward { last - 19 } else { last + 19 }
+    var image = copy pair_for(:jump((1000 - 24) / 8), [pointer, 2007, 20], 0xd7).model.bytes
+    image[1000..1016].copy_from(assemble([:block(block), :halt]))
+    var pair = Pair.new(image)
+    expect pair.run(1000) != :paused
+  }
+}
