@@ -187,7 +187,7 @@ pub inline fn translate(
   table_start: u32,
 ) {
   require has_margin(bytes.size, first, size, direction), table_start + 256 <= bytes.size
-  proved require bytes.size <= 1 << 32
+  require bytes.size <= 1 << 32
   claim is_translated(old bytes, bytes, first, size, direction, table_start)
 
   // A shuffle can read a table of 128 bytes.
