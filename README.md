@@ -96,19 +96,31 @@ These times are from one core of a shared Xeon with AVX-512, and vary by half fr
 A call of `run` costs 20 to 30 ns. Besides the memory, its protected ranges and the waiting interrupts, a machine keeps one byte for each 4 KiB page and an index of up to 16 KiB.
 
 ## What's proved
-- Each time that a block instruction handles some bytes, its pointers move by just as many as its count goes down, and no other register changes. Each of those bytes is charged its cycles, and none begins after the deadline that the instruction was given.
-- A step of a block instruction that faults leaves the registers and the memory as they were.
-- In the general step, the bulk copy gives the same bytes as a copy of one byte at a time, in either direction and at every overlap, and the bulk translation gives each byte its entry in the table that it's handed. A block there only writes in the region that its pointer is in, and only if that's writable. For the tight loop, which runs most blocks, these are only tested.
-- A run never pauses early, and never takes the cycle count more than 3 past its limit.
-- Every instruction decodes to what was encoded. The tight loop reads the bytes for itself, which is only tested.
+definition.stet gives the processor above one step and one byte at a time. **Every run ends just as that definition's does,** with the same halt, pause or fault, and the same registers, memory, cycles and interrupts taken and waiting. That's for any program, protection, interrupt times and limit, whatever the host did between runs, in both the tight loop and the general step. So:
+- A move gives the bytes of the byte-by-byte order, in either direction and at every overlap. A translate gives each byte its entry, and a compare or a search ends at the nearest byte that it's looking for. That includes a block that overwrites its own table or instruction.
+- A fault names the first byte that's refused, and leaves the pointers, the count and the memory as the steps before it did.
+- An interrupt is taken before the first step that would begin at or after its time with interrupts enabled, in whatever order the times were given.
+- The instruction that runs is the one that its bytes decode to, and each that `assemble` writes decodes to itself. The illegal ones are just those that are named above.
+
+The emulator would share a mistake in the definition, so these are proved too (laws.stet and proved.stet):
+- A run never changes a byte that isn't `:read_write`, and nothing that it does depends on the value of one that's `:no_access`.
+- A `:protected` fault never names a byte that's allowed for that use.
+- Every interrupt is either counted as taken or still waiting, and none is taken early.
+- Pausing a run at any cycle and continuing it changes nothing.
+- If a handler puts back the registers, the memory and `resume_pc`, a block resumes with the very step that was held up.
+- A block's pointers move by just as many bytes as its count goes down, and no other register changes.
+
+And around a run:
+- `protect` gives just its own bytes their access, and `write` changes just its own. Each fails only if it goes past the end, and then changes nothing. The regions and the pages always match the calls of `protect`.
+- A run always ends, though without `until` that may take 2^63 cycles. It never pauses early, and never takes the cycle count more than 3 past its limit.
 - No program can make the emulator index out of range or overflow. The counts of cycles and interrupts are the exceptions: they're checked as it runs, and panic at 2^63. A caller that passes an argument outside its type, or one register twice to `move` and the like, is stopped by a check too.
 
+The proofs are about calls that return, so they say nothing of one that panics in those ways or runs out of memory. They take Stet's compiler and standard library to be right.
+
 ## What's only tested
-Random programs, with random interrupts, pauses and protection, are compared with a separate model that handles one byte at a time (tests/model.tests). That and worked examples cover the rest:
-- that the tight loop moves and translates the right bytes at every overlap, and writes no protected one
-- that the right bytes and table are handed to the bulk operations, even when a block overwrites its own table or instruction
-- what pad, compare, search and the ordinary instructions compute, and a whole run's total of cycles
-- that regions and pages match the calls of `protect`, that protected bytes aren't read, and that a fault comes at the right byte
-- when interrupts are taken, that they and pauses leave a block's result unchanged, and that a run with a limit always returns
+- That the definition, and the opcodes and fields that `decode` gives it, are what this page says. Worked examples check the emulator, and so does a separate model that reads the bytes for itself (tests/model.tests). Random programs are compared with that, under a host that interrupts, pauses, adds and removes protection, and edits the memory and the registers. So are instructions with a protected byte at each edge of what they use.
+- That `move`, `pad`, `compare`, `search` and `translate` put their arguments in the right fields.
+- That a whole block's result survives a handler that saves registers in memory, or one that switches tasks.
+- That the tight loop does the usual work itself (machine.tests). Nothing is proved about speed.
 
 test/largest.sh runs each block instruction around a full 4 GiB memory, and test/records.sh checks the final state of bench/records.stet, with and without AVX-512.
