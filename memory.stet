@@ -285,7 +285,9 @@ pub fn Memory.first_refused(self, address: u32, size: Size, use: Use) -> u32? {
     }
   }
 
-  @regions.first_refused(address, size, use)
+  before_wrap = min(size, address_count - Int(address))
+  after_wrap = min(size, address_count) - before_wrap
+  @regions.first_refused(address, before_wrap, use) else @regions.first_refused(0, after_wrap, use)
 }
 
 // What's found is refused and all before it is allowed. If nothing is found, all is allowed.
@@ -311,7 +313,7 @@ fn Regions.first_refused(self, address: u32, size: Size, use: Use) -> u32? {
 
   var done = 0
   while done < size {
-    at = address +% u32.wrap(done)
+    at = u32(address + done)
     region = @at(at)
     if not region.access.allows(use) { return at }
     done += region.end - at
