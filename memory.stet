@@ -1,5 +1,7 @@
 // The processor's memory: its bytes, and what a program may do with each of them.
 
+import sorted { Entry, SortedMap }
+
 pub const address_count = 1 << 32
 
 pub type MemorySize = Int where 0 <= it <= address_count
@@ -25,14 +27,7 @@ pub OutOfRange is Shown {
   }
 }
 
-// An access that holds from this address up to the next boundary, or the end of the memory.
-type Boundary { address: u32, access: Access }
-
 pub const page_size = 1 << 12
-
-// A change of protection renumbers every later zone, so a larger memory has larger zones and not
-// more of them. There are at most 2^zone_count_bits.
-const zone_count_bits = 11
 
 pub type Memory {
   contents: List<u8>,
@@ -48,40 +43,25 @@ spec fn is_least_access(accesses: [Access], page: Int, access: Access) -> Bool {
     and (access != :no_access) == are_allowed(accesses, start, end, :read)
 }
 
-// The access of every byte, kept as the places where it changes. The boundaries are in order, and
-// the first is at 0. The zones are worked out from them, and are only there to save searching them.
+// The access of every byte, kept as the longest runs of one access.
 type Regions {
   size: MemorySize,
-  boundaries: List<Boundary>,
-  zones: List<Int>,  // For each zone and one more, how many boundaries come before it.
-  zone_bits: ZoneBits,
-  accesses: ProofOnly<List<Access>>,  // What the boundaries stand for, a byte at a time.
+  by_end: SortedMap<Int, Region>,
+  accesses: ProofOnly<List<Access>>,  // What the regions stand for, a byte at a time.
 }
-  claim @boundaries.size > 0 and @boundaries[0].address == 0
-  claim every boundary in @boundaries { boundary.address <= @size }
-  claim @zones.size == (@size >> @zone_bits) + 2
-  claim every zone, count in @zones { is_zone_count(@boundaries, @zone_bits, zone, count) }
-  claim every i in 0..@boundaries.size {
-    every k in 0..i { @boundaries[k].address < @boundaries[i].address }
-  }
-  claim @accesses.size == @size
-  claim every i, boundary in @boundaries {
-    is_longest_run(
-      @accesses,
-      boundary.address,
-      end_of_region(@boundaries, i, @size),
-      boundary.access,
-    )
+  claim @by_end.is_valid() and @accesses.size == @size
+  claim every entry in @by_end.entries() { is_region_entry(@accesses, entry) }
+  // No region is missing.
+  claim @size == 0 or @by_end.has(@size)
+  claim every entry in @by_end.entries() {
+    entry.value.start == 0 or @by_end.has(entry.value.start)
   }
 
-spec fn is_zone_count(boundaries: [Boundary], zone_bits: ZoneBits, zone: Int, count: Int) -> Bool {
-  0 <= count <= boundaries.size and every i, boundary in boundaries {
-    (i < count) == (Int(boundary.address) >> zone_bits < zone)
-  }
-}
-
-spec fn end_of_region(boundaries: [Boundary], i: Int, size: Int) -> Int {
-  if 0 <= i + 1 < boundaries.size { boundaries[i + 1].address } else { size }
+spec fn is_region_entry(accesses: [Access], entry: Entry<Int, Region>) -> Bool {
+  region = entry.value
+  entry.key == region.end
+    and region.start < region.end
+    and is_longest_run(accesses, region.start, region.end, region.access)
 }
 
 // These bytes all have one access, and those on either side have another.
@@ -92,24 +72,19 @@ spec fn is_longest_run(accesses: [Access], start: Int, end: Int, access: Access)
     and (end == accesses.size or accesses[end] != access)
 }
 
-// A zone has 2^zone_bits bytes, and is at least a page.
-type ZoneBits = Int where 12 <= it <= 32
-
 // Makes a memory of zeros, all of which may be read and written.
 pub fn Memory.new(size: MemorySize) -> Memory {
   claim result.bytes().size == size and every byte in result.bytes() { byte == 0 }
   claim every access in result.accesses() { access == :read_write }
 
-  zone_bits = max(u64(size).bit_width() - zone_count_bits, 12)
+  var by_end = SortedMap<Int, Region>.new()
+  if size > 0 {
+    _ = by_end.put(size, Region { start: 0, end: size, access: :read_write })
+  }
+
   Memory {
     contents: List.filled(size, u8(0)),
-    regions: Regions {
-      size,
-      boundaries: [Boundary { address: 0, access: :read_write }],
-      zones: List.filled_by((size >> zone_bits) + 2, zone => min(zone, 1)),
-      zone_bits,
-      accesses: proof_only(List.filled(size, Access.read_write)),
-    },
+    regions: Regions { size, by_end, accesses: proof_only(List.filled(size, Access.read_write)) },
     pages: List.filled(size / page_size + 1, Access.read_write),
   }
 }
@@ -182,37 +157,75 @@ fn Regions.set(edit self, address: u32, end: MemorySize, access: Access) {
   require address < end <= @size
   claim is_changed_to(old @accesses, @accesses, address, end, access)
 
-  joins_previous = address > 0 and @at(address - 1).access == access
-  following = if end < @size { @at(u32(end)).access } else { access }
-
-  old_count = @boundaries.size
-  first = @boundaries.partition_point(boundary => boundary.address < address)
-  covered = @boundaries[first..].partition_point(boundary => boundary.address <= end)
-  @boundaries.remove_range(first, first + covered)
-  if following != access {
-    @boundaries.insert(first, Boundary { address: u32(end), access: following })
+  // The new region joins those on either side that have its access, and cuts the others short.
+  below = @at(u32(max(Int(address) - 1, 0)))
+  above = @at(u32(min(end, @size - 1)))
+  region = Region {
+    start: if below.access == access { below.start } else { address },
+    end: if above.access == access { above.end } else { end },
+    access,
   }
 
-  if not joins_previous { @boundaries.insert(first, Boundary { address, access }) }
-
-  (inside, after) = ((Int(address) >> @zone_bits) + 1, (end >> @zone_bits) + 1)
-  added = @boundaries.size - old_count
-  prove after <= @zones.size
-  prove every zone in 0..inside { @zones[zone] <= first }
-  prove every zone in after..@zones.size { first + covered <= @zones[zone] <= old_count }
-  prove every zone in 0..inside { is_zone_count(@boundaries, @zone_bits, zone, @zones[zone]) }
-  prove every zone in inside..after {
-    is_zone_count(@boundaries, @zone_bits, zone, first + Int(not joins_previous))
+  // Every region that's left as it was lies clear of the new one.
+  prove every entry in @by_end.entries() {
+    other = entry.value
+    other.end < region.start
+      or region.end < other.start
+      or region.start < other.end <= region.end
+      or (other.end == region.start and other.access != access)
+      or (other.start == region.end and other.access != access)
+      or (other == above and region.end < above.end)
   }
 
-  prove every zone in after..@zones.size {
-    is_zone_count(@boundaries, @zone_bits, zone, @zones[zone] + added)
+  prove below.start == 0 or @by_end.has(below.start)
+  prove below.start <= region.start and region.end <= above.end
+  remove_between(edit @by_end, region.start, region.end)
+  _ = @by_end.put(region.end, region)
+  if below.start < region.start {
+    _ = @by_end.put(region.start, Region { ..below, end: region.start })
   }
 
-  @zones[inside..after].fill(first + Int(not joins_previous))
-  for zone in after..@zones.size { @zones[zone] += added }
+  if region.end < above.end {
+    _ = @by_end.put(above.end, Region { ..above, start: region.end })
+  }
+
+  prove region.start == 0 or @by_end.has(region.start)
+  prove every key: Int {
+    if (old @by_end).has(key) { region.start < key < region.end or @by_end.has(key) }
+  }
+
   @accesses =
     proof_only(@accesses[..address] + List.filled(end - address, access) + @accesses[end..])
+  prove is_changed_to(old @accesses, @accesses, region.start, region.end, access)
+  prove is_longest_run(@accesses, region.start, region.end, access)
+  prove if below.start < region.start {
+    is_longest_run(@accesses, below.start, region.start, below.access)
+  }
+
+  prove if region.end < above.end {
+    is_longest_run(@accesses, region.end, above.end, above.access)
+  }
+}
+
+// Removes the keys above low and below high. The map's own `remove_range` would visit all of its
+// blocks.
+fn remove_between(edit by_end: SortedMap<Int, Region>, low: Int, high: Int) {
+  proved require by_end.is_valid()
+  claim by_end.is_valid()
+  claim every key: Int {
+    by_end.value_of(key) == if low < key < high { none } else { (old by_end).value_of(key) }
+  }
+
+  while by_end.iter().greater_than(low).next()?.key is some(next) and next < high {
+    invariant by_end.is_valid()
+    invariant every key: Int {
+      by_end.value_of(key) == (old by_end).value_of(key) or low < key < high
+    }
+
+    decreases by_end.size
+
+    _ = by_end.remove(next)
+  }
 }
 
 fn Regions.least_access(self, page: Size) -> Access {
@@ -254,17 +267,14 @@ spec fn is_region(accesses: [Access], region: Region) -> Bool {
 
 fn Regions.at(self, address: u32) -> Region {
   claim result.start <= address < result.end and is_region(@accesses, result)
+  claim never panics
 
   if address >= @size {
     return Region { start: @size, end: address_count, access: :no_access }
   }
 
-  zone = Int(address) >> @zone_bits
-  (first, last) = (@zones[zone], @zones[zone + 1])
-  next = first + @boundaries[first..last].partition_point(boundary => boundary.address <= address)
-  boundary = @boundaries[next - 1]
-  end = if next < @boundaries.size { Int(@boundaries[next].address) } else { @size }
-  Region { start: boundary.address, end, access: boundary.access }
+  entry = @by_end.iter().greater_than(address).next() else panic("every byte is in a region")
+  entry.value
 }
 
 // Returns the first of some bytes that a program can't use, if there is one. Addresses wrap.

@@ -44,8 +44,17 @@ test "regions are the longest runs of one access" (changes: List<(Place, Place, 
   }
 }
 
+test "one range can replace thousands of others" {
+  var memory = Memory.new(5000)
+  for address in 0..5000 by 2 { memory.protect(u32(address), 1, :read_only) }
+  memory.protect(101, 4000, :read_only)
+  expect memory.region_at(99) == Region { start: 99, end: 100, access: :read_write }
+  expect memory.region_at(2000) == Region { start: 100, end: 4101, access: :read_only }
+  expect memory.region_at(4101) == Region { start: 4101, end: 4102, access: :read_write }
+}
+
 // Most of the places are at the edge of a page, or a byte or two from it.
-test "pages and zones follow any changes of protection" (seed: u64) {
+test "pages and regions follow any changes of protection" (seed: u64) {
   var rng = random.new(seed)
   size = [5, 5, 5, 2100][rng.below(4)] * page_size + [0, 1, 100][rng.below(3)]
   var places = List.filled_by(12, _ => {
