@@ -111,6 +111,7 @@ The emulator would share a mistake in the definition, so these are proved too (l
 - A block's pointers move by just as many bytes as its count goes down, and no other register changes.
 
 And around a run:
+- `move`, `pad`, `compare`, `search` and `translate` give the opcodes and fields in the table above.
 - `protect` gives just its own bytes their access, and `write` changes just its own. Each fails only if it goes past the end, and then changes nothing. The regions and the pages always match the calls of `protect`.
 - A run always ends, though without `until` that may take 2^63 cycles. It never pauses early, and never takes the cycle count more than 3 past its limit.
 - No program can make the emulator index out of range or overflow. The counts of cycles and interrupts are the exceptions: they're checked as it runs, and panic at 2^63. A caller that passes an argument outside its type, or one register twice to `move` and the like, is stopped by a check too.
@@ -119,7 +120,6 @@ The proofs are about calls that return, so they say nothing of one that panics i
 
 ## What's only tested
 - That the definition, and the opcodes and fields that `decode` gives it, are what this page says. Worked examples check the emulator, and so does a separate model that reads the bytes for itself (tests/model.tests). Random programs are compared with that, under a host that interrupts, pauses, adds and removes protection, and edits the memory and the registers. So are instructions with a protected byte at each edge of what they use.
-- That `move`, `pad`, `compare`, `search` and `translate` put their arguments in the right fields.
 - That a whole block's result survives a handler that saves registers in memory, or one that switches tasks.
 - That the tight loop does the usual work itself (machine.tests). Nothing is proved about speed.
 

@@ -49,6 +49,7 @@ pub fn move(
   direction: Direction = :forward,
 ) -> Instruction {
   require to != from, to != count, from != count
+  claim instructions.encode(result) == block_word(0x40, direction, to, from, count)
 
   :block(Block { operation: :move, direction, pointer: to, operand: from, count })
 }
@@ -61,6 +62,7 @@ pub fn pad(
   direction: Direction = :forward,
 ) -> Instruction {
   require to != value, to != count, value != count
+  claim instructions.encode(result) == block_word(0x42, direction, to, value, count)
 
   :block(Block { operation: :pad, direction, pointer: to, operand: value, count })
 }
@@ -74,6 +76,7 @@ pub fn compare(
   direction: Direction = :forward,
 ) -> Instruction {
   require left != right, left != count, right != count
+  claim instructions.encode(result) == block_word(0x44, direction, left, right, count)
 
   :block(Block { operation: :compare, direction, pointer: left, operand: right, count })
 }
@@ -87,6 +90,7 @@ pub fn search(
   direction: Direction = :forward,
 ) -> Instruction {
   require at != value, at != count, value != count
+  claim instructions.encode(result) == block_word(0x46, direction, at, value, count)
 
   :block(Block { operation: :search, direction, pointer: at, operand: value, count })
 }
@@ -99,8 +103,21 @@ pub fn translate(
   direction: Direction = :forward,
 ) -> Instruction {
   require at != table_start, at != count, table_start != count
+  claim instructions.encode(result) == block_word(0x48, direction, at, table_start, count)
 
   :block(Block { operation: :translate, direction, pointer: at, operand: table_start, count })
+}
+
+// A block instruction's bytes as README.md gives them, with the first as the lowest of the number.
+spec fn block_word(
+  even_opcode: Int,
+  direction: Direction,
+  a: Register,
+  b: Register,
+  c: Register,
+) -> Int {
+  opcode = if direction == :forward { even_opcode } else { even_opcode + 1 }
+  opcode + 0x100 * Int(a) + 0x1_0000 * Int(b) + 0x100_0000 * Int(c)
 }
 
 // Why a run stopped, and the machine as it was then.
