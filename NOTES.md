@@ -5,6 +5,7 @@ SPEC.md leaves the processor to be invented. These choices are the ones that the
 - **What if a block instruction overwrites itself?** It's fetched again for every byte, as the Z80's LDIR is, so the new bytes take effect at once. Otherwise its result would depend on when interrupts came.
 - **Who handles a fault?** The program that imports the package, and not the emulated one. The run stops, and can be continued.
 - **Is "scan" a sixth instruction?** It's taken to be the same as "search".
+- **Does "exact state" include the interrupts that are still waiting?** A Machine keeps them, and so does a copy of it. But the host can't list or cancel them, or set the cycle count, so it can't save a machine to a file and restore it.
 
 ## Rules that must always hold
 1. Overlapping blocks give exactly what handling one byte at a time would, in either direction.

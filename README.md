@@ -86,14 +86,14 @@ These times are from one core of a shared Xeon with AVX-512, and vary by half fr
 
 | Work | Time |
 |-|-|
-| Any block instruction, in either direction, overlapping or not | 10 to 45 µs |
+| Any block instruction, in either direction, overlapping or not | 10 to 60 µs |
 | Translate without AVX-512 | about 280 µs |
 | Translate with part of its table protected | about 380 µs |
 | A move that's interrupted 10,000 times | 0.14 ms |
-| Moves of 16 bytes each | 0.7 ms, or 1.3 ms if their 4 KiB pages have protected bytes |
+| Moves of 16 bytes each | 0.7 ms, or three times that if their 4 KiB pages have protected bytes |
 | A copy loop of ordinary instructions | 5 ms |
 
-A call of `run` costs 20 to 30 ns. Besides the memory, its protected ranges and the waiting interrupts, a machine keeps one byte for each 4 KiB page and an index of up to 16 KiB.
+A call of `run` costs 20 to 30 ns. Protecting a page or less takes about a microsecond, even among a million ranges and in any order. Besides the memory and the waiting interrupts, a machine keeps one byte for each 4 KiB page, and about 32 to 64 bytes for each range of one access.
 
 ## What's proved
 definition.stet gives the processor above one step and one byte at a time. **Every run ends just as that definition's does,** with the same halt, pause or fault, and the same registers, memory, cycles and interrupts taken and waiting. That's for any program, protection, interrupt times and limit, whatever the host did between runs, in both the tight loop and the general step. So:
@@ -102,7 +102,7 @@ definition.stet gives the processor above one step and one byte at a time. **Eve
 - An interrupt is taken before the first step that would begin at or after its time with interrupts enabled, in whatever order the times were given.
 - The instruction that runs is the one that its bytes decode to, and each that `assemble` writes decodes to itself. The illegal ones are just those that are named above.
 
-The emulator would share a mistake in the definition, so these are proved too (laws.stet and proved.stet):
+The emulator would share a mistake in the definition, so these are proved too, mostly in laws.stet:
 - A run never changes a byte that isn't `:read_write`, and nothing that it does depends on the value of one that's `:no_access`.
 - A `:protected` fault never names a byte that's allowed for that use.
 - Every interrupt is either counted as taken or still waiting, and none is taken early.
@@ -113,6 +113,7 @@ The emulator would share a mistake in the definition, so these are proved too (l
 And around a run:
 - `move`, `pad`, `compare`, `search` and `translate` give the opcodes and fields in the table above.
 - `protect` gives just its own bytes their access, and `write` changes just its own. Each fails only if it goes past the end, and then changes nothing. The regions and the pages always match the calls of `protect`.
+- `memory.first_refused` finds the nearest byte that a program can't use, even where the addresses wrap.
 - A run always ends, though without `until` that may take 2^63 cycles. It never pauses early, and never takes the cycle count more than 3 past its limit.
 - No program can make the emulator index out of range or overflow. The counts of cycles and interrupts are the exceptions: they're checked as it runs, and panic at 2^63. A caller that passes an argument outside its type, or one register twice to `move` and the like, is stopped by a check too.
 
@@ -123,4 +124,4 @@ The proofs are about calls that return, so they say nothing of one that panics i
 - That a whole block's result survives a handler that saves registers in memory, or one that switches tasks.
 - That the tight loop does the usual work itself (machine.tests). Nothing is proved about speed.
 
-test/largest.sh runs each block instruction around a full 4 GiB memory, and test/records.sh checks the final state of bench/records.stet, with and without AVX-512.
+test/largest.sh runs each block instruction around a full 4 GiB memory, test/protection.sh checks that `protect` stays quick with a million ranges, and test/records.sh checks the final state of bench/records.stet, with and without AVX-512.
