@@ -1,11 +1,7 @@
 # Notes
 
 ## Open questions about the spec
-SPEC.md leaves the processor to be invented. These choices are the ones that the owner might want otherwise.
-- **What if a block instruction overwrites itself?** It's fetched again for every byte, as the Z80's LDIR is, so the new bytes take effect at once. Otherwise its result would depend on when interrupts came.
-- **Who handles a fault?** The program that imports the package, and not the emulated one. The run stops, and can be continued.
-- **Is "scan" a sixth instruction?** It's taken to be the same as "search".
-- **Does "exact state" include the interrupts that are still waiting?** A Machine keeps them, and so does a copy of it. But the host can't list or cancel them, or set the cycle count, so it can't save a machine to a file and restore it.
+- **Should a machine that has run past cycle 2^62 be restorable?** Restoring is meant to work wherever a machine stopped, but also to refuse a cycle count above 2^62. The refusal wins. So a machine that's restored at or near that limit runs on past it, and a save that's made after that is refused.
 
 ## Rules that must always hold
 1. Overlapping blocks give exactly what handling one byte at a time would, in either direction.
@@ -15,6 +11,9 @@ SPEC.md leaves the processor to be invented. These choices are the ones that the
 5. Cycles are exact: an interrupt is taken at the same byte and cycle as it would be without bulk operations, and none is lost.
 6. Pausing a run and continuing it changes nothing.
 7. No program bytes can crash the emulator, or keep it running past its cycle limit.
+8. A machine that's restored from another's parts goes on exactly as that one would, with the same stops, registers, memory, cycles and interrupts.
+9. Saving and restoring never loses, repeats or moves a waiting interrupt.
+10. No numbers in a damaged save can crash the restoring, and all that's promised of a run holds for a restored machine too.
 
 ## Other rules
 - An interrupt that's due on the cycle of a halt or a fault is taken first. Later ones stay in the queue.
@@ -22,3 +21,4 @@ SPEC.md leaves the processor to be invented. These choices are the ones that the
 - A program can run any bytes that it can read, so there's no separate right to execute.
 - A word that's both misaligned and protected faults as misaligned. An illegal instruction is illegal even if its count is 0.
 - A call of `write` or `protect` that goes past the end of the memory fails, and changes nothing.
+- If several waiting times are negative, the refusal gives the first in the host's list.
