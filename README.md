@@ -35,6 +35,7 @@ For more control, make a `Machine`. demo/main.stet uses one to follow a megabyte
 |-|-|
 | `Machine.new(program, memory_size)` | Loads a program at address 0 of a zeroed memory of up to 4 GiB. |
 | `interrupt_at(time)` | Schedules an interrupt, in cycles since the machine started. |
+| `waiting_times()` | Lists the times of the interrupts that haven't been taken, earliest first, with any that are repeated or overdue. |
 | `run(until)` | Returns `:halted`, `:faulted(fault)`, or `:paused` once that cycle is reached. Call it again to go on. Without `until`, a program that loops forever never returns. |
 | `cpu`, `cycles`, `interrupts_taken` | The state. You can edit `cpu` between runs, and a copy of a Machine is a snapshot. |
 | `memory.protect(address, size, access)` | Makes any range of bytes `:no_access`, `:read_only` or `:read_write`. |

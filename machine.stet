@@ -62,6 +62,14 @@ pub fn Machine.interrupt_at(edit self, time: Cycle) {
   @pending.add(time)
 }
 
+// Returns the time of each interrupt that hasn't been taken, earliest first. One that's overdue
+// still has the time that it was given.
+pub fn Machine.waiting_times(self) -> List<Cycle> {
+  claim result == @processor().pending and result.is_sorted()
+
+  @pending.list()
+}
+
 // Runs until the program halts or faults, or else pauses when `until` cycles have passed since the
 // machine started. A step that began before then is finished. Call it again to continue.
 pub fn Machine.run(edit self, until: Cycle = no_limit) -> Stop {

@@ -65,6 +65,13 @@ pub fn Queue.add(edit self, time: Cycle) {
   }
 }
 
+// Returns a copy of all of the times, earliest first.
+pub fn Queue.list(self) -> List<Cycle> {
+  claim result == @times()
+
+  @line[@removed..] + @later.unordered().sorted()
+}
+
 // Returns some of the earliest times, in order. There's at least one, unless the queue is empty.
 pub fn Queue.upcoming(self) -> [Cycle] {
   claim result.is_prefix_of(@times()) and result.is_empty() == @times().is_empty()

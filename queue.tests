@@ -12,6 +12,7 @@ test "times come out in order, however they went in" (seed: u64) {
 
     model.sort()
     for _ in 0..rng.below(12) {
+      expect queue.list() == model
       upcoming = queue.upcoming().map(time => Int(time))
       expect model.starts_with(upcoming) and queue.earliest() == (model.first() else no_limit)
       count = min(rng.below(20), upcoming.size)

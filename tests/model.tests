@@ -17,7 +17,9 @@ pub data Model {
 
 pub fn Model.run(edit self, until: Int) -> Stop {
   while @cycles < until {
-    if @interrupts_enabled and @pending.find_where(time => time <= @cycles) is some(index) {
+    if @interrupts_enabled
+        and @pending.find_min_by(time => time) is some(index)
+        and @pending[index] <= @cycles {
       _ = @pending.remove(index)
       (@resume_pc, @pc, @interrupts_enabled) = (@pc, 8, false)
       @interrupts_taken += 1
