@@ -34,12 +34,24 @@ For more control, make a `Machine`. demo/main.stet uses one to follow a megabyte
 | Call | What it does |
 |-|-|
 | `Machine.new(program, memory_size)` | Loads a program at address 0 of a zeroed memory of up to 4 GiB. |
+| `Machine.restore(cpu, memory, cycles, interrupts_taken, waiting_times)` | Makes a machine that goes on from where another stopped. |
 | `interrupt_at(time)` | Schedules an interrupt, in cycles since the machine started. |
 | `waiting_times()` | Lists the times of the interrupts that haven't been taken, earliest first, with any that are repeated or overdue. |
 | `run(until)` | Returns `:halted`, `:faulted(fault)`, or `:paused` once that cycle is reached. Call it again to go on. Without `until`, a program that loops forever never returns. |
 | `cpu`, `cycles`, `interrupts_taken` | The state. You can edit `cpu` between runs, and a copy of a Machine is a snapshot. |
 | `memory.protect(address, size, access)` | Makes any range of bytes `:no_access`, `:read_only` or `:read_write`. |
 | `memory.write(address, data)`, `memory.bytes()` | Write, read or edit memory, whatever its protection. |
+
+## Saving and restoring
+A machine has five parts: its cpu, its memory with the protection, its cycle count, its count of interrupts taken, and its waiting times. You can read them wherever it stopped, and `Machine.restore` puts them together again, with the times in any order. That takes no cycles and no interrupt. Interrupt times and `until` still count from the original machine's start.
+
+A save may be damaged, so `Machine.restore` takes any numbers, and fails with a `RestoreError` for the first of these that applies. It accepts everything else, even a pc that will fault.
+
+| Error | When |
+|-|-|
+| `:bad_cycles(count)` | The cycle count is negative or above 2^62. A machine can run past 2^62, but can't be restored from there. |
+| `:bad_interrupts_taken(count)` | The count of interrupts taken is negative, or four times it is more than the cycle count. |
+| `:bad_waiting_time(time)` | A waiting time is negative. |
 
 ## The processor
 It has registers r0 to r15, `pc`, `resume_pc`, and a flag that enables interrupts. All start at 0, so interrupts start disabled. Arithmetic and addresses wrap at 2^32, comparisons are unsigned, and words are stored lowest byte first.

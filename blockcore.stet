@@ -18,6 +18,7 @@ pub type Cpu = cpu.Cpu
 pub type Cycle = queue.Cycle
 pub type Fault = fault.Fault
 pub type Machine = machine.Machine
+pub type RestoreError = machine.RestoreError
 pub type Stop = machine.Stop
 
 pub type Access = memory.Access

@@ -23,6 +23,9 @@ const handler_address = 8
 
 const interrupt_cycles = 4
 
+// This leaves a restored machine as many cycles again before its count would overflow.
+const max_restored_cycles = 1 << 62
+
 // After a halt or a fault, pc is still at that instruction.
 pub type Stop = halted | paused | faulted(Fault)
 
@@ -43,6 +46,64 @@ pub fn Machine.new(program: [u8], memory_size: MemorySize) -> Machine fails OutO
   var memory = Memory.new(memory_size)
   memory.write(0, program)
   Machine { cpu: Cpu {}, memory, cycles: 0, interrupts_taken: 0, pending: Queue.new() }
+}
+
+// The part of a save that's wrong, and the number that it held.
+pub type RestoreError = bad_cycles(Int) | bad_interrupts_taken(Int) | bad_waiting_time(Int)
+
+pub RestoreError is Shown {
+  fn text(self) -> Text {
+    match self {
+      :bad_cycles(count) => "the cycle count {count} isn't from 0 to 2^62"
+      :bad_interrupts_taken(count) =>
+        "the count of interrupts taken, {count}, isn't from 0 to a quarter of the cycle count"
+      :bad_waiting_time(time) => "the waiting time {time} is negative"
+    }
+  }
+}
+
+// Makes a machine that goes on from where another stopped. The waiting times may be in any order.
+// The numbers may come from a damaged file, so any Int can be passed.
+pub fn Machine.restore(
+  cpu: Cpu,
+  take memory: Memory,
+  cycles: Int,
+  interrupts_taken: Int,
+  waiting_times: [Int],
+) -> Machine fails RestoreError {
+  claim never panics
+  claim terminates
+
+  // It names the first part that's wrong, and accepts everything else.
+  claim if cycles < 0 or cycles > 1 << 62 {
+    fails :bad_cycles(count) and count == cycles
+  } else if interrupts_taken < 0 or 4 * interrupts_taken > cycles {
+    fails :bad_interrupts_taken(count) and count == interrupts_taken
+  } else if waiting_times.any(time => time < 0) {
+    fails :bad_waiting_time(time) and time < 0 and waiting_times.has(time)
+  } else {
+    succeeds
+  }
+
+  // It takes no cycles and no interrupt, and each time waits as often as it was given.
+  claim if succeeds {
+    result.state() == state_of(cpu, old memory, cycles)
+      and result.interrupts_taken == interrupts_taken
+      and is_permutation(result.processor().pending, waiting_times)
+  }
+
+  if cycles < 0 or cycles > max_restored_cycles { fail :bad_cycles(cycles) }
+  if interrupts_taken < 0 or interrupts_taken > cycles / interrupt_cycles {
+    fail :bad_interrupts_taken(interrupts_taken)
+  }
+
+  var times = List<Cycle>()
+  for time in waiting_times {
+    if time < 0 { fail :bad_waiting_time(time) }
+    times.push(time)
+  }
+
+  Machine { cpu, memory, cycles, interrupts_taken, pending: Queue.of(times) }
 }
 
 // The machine as definition.stet sees it.

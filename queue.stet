@@ -40,6 +40,14 @@ pub fn Queue.new() -> Queue {
   Queue { line: [], removed: 0, later: Heap() }
 }
 
+// The times may be in any order.
+pub fn Queue.of(take times: List<Cycle>) -> Queue {
+  claim is_permutation(result.times(), old times)
+
+  times.sort()
+  Queue { line: times, removed: 0, later: Heap() }
+}
+
 pub fn Queue.add(edit self, time: Cycle) {
   claim every other: Cycle {
     @times().count_of(other) == (old self).times().count_of(other) + Int(other == time)

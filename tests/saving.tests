@@ -1,4 +1,4 @@
-import blockcore { Instruction, Machine, assemble, move }
+import blockcore { Cpu, Fault, Instruction, Machine, Memory, RestoreError, assemble, move }
 
 // This is README.md's first example. Its move starts on cycle 5.
 const program: List<Instruction> = [
@@ -28,3 +28,50 @@ test "the waiting times are in order, with those that are repeated or overdue" {
   expect machine.cpu.pc == 8 and not machine.cpu.interrupts_enabled
   expect machine.interrupts_taken == 1 and machine.waiting_times() == [205, 3000, 9000]
 }
+
+fn restore_new(cycles: Int, interrupts_taken: Int, times: [Int]) -> Machine {
+  new = Machine.new(assemble(program), 8192)
+  Machine.restore(new.cpu, new.memory, cycles, interrupts_taken, times)
+}
+
+test "a machine can start at the highest cycle count" {
+  start = 1 << 62
+  var machine = restore_new(start, 7, [start + 205, 3])
+  expect machine.run() == :halted and machine.cycles == start + 6018
+  expect machine.interrupts_taken == 9 and machine.cpu.get(:r9) == 2903
+  expect machine.waiting_times().is_empty()
+}
+
+test "a cycle count that's out of range is refused before any other part" {
+  cycles = each(-1, (1 << 62) + 1, Int.min_value(), Int.max_value())
+  expect restore_new(cycles, each(0, -1), [each(0, -1)]) fails :bad_cycles(n) and n == cycles
+}
+
+test "a count of interrupts that the cycles don't allow is refused before a time" {
+  expect restore_new(11, 2, []).interrupts_taken == 2
+  expect restore_new(1 << 62, 1 << 60, []).interrupts_taken == 1 << 60
+
+  taken = each(-1, 3, 1 << 62, Int.min_value(), Int.max_value())
+  expect restore_new(11, taken, [each(0, -1)]) fails :bad_interrupts_taken(n) and n == taken
+}
+
+test "a waiting time is refused only if it's negative" {
+  expect restore_new(0, 0, [5, -1]) fails :bad_waiting_time(-1)
+  expect restore_new(0, 0, [-1, Int.min_value()]) fails :bad_waiting_time(-1)
+
+  var machine = restore_new(0, 0, [0, Int.max_value()])
+  expect machine.waiting_times() == [0, Int.max_value()]
+  expect machine.run() == :halted and machine.waiting_times() == [Int.max_value()]
+}
+
+test "a pc that will fault is accepted" {
+  (pc, fault) = each((u32(3), Fault.misaligned(3)), (8192, :protected(:fetch, 8192)))
+  var machine = Machine.restore(Cpu { pc }, Memory.new(8192), 50, 1, [7])
+  expect machine.run() == :faulted(fault) and machine.cycles == 50
+}
+
+expect "{RestoreError.bad_cycles(-1)}" == "the cycle count -1 isn't from 0 to 2^62"
+expect "{RestoreError.bad_waiting_time(-1)}" == "the waiting time -1 is negative"
+
+expect "{RestoreError.bad_interrupts_taken(3)}"
+  == "the count of interrupts taken, 3, isn't from 0 to a quarter of the cycle count"
