@@ -1,0 +1,71 @@
+must only panic explicitly
+
+import blockcore { Access, Cpu, Machine, Memory, MemorySize, assemble, move }
+
+// Plain numbers and bytes, to write in any format.
+pub data Save {
+  registers: [u32; 16],
+  pc: u32,
+  resume_pc: u32,
+  interrupts_enabled: Bool,
+  bytes: List<u8>,
+  regions: List<(Int, Int, Int)>,  // Each has an address, a size and an access.
+  cycles: Int,
+  interrupts_taken: Int,
+  waiting_times: List<Int>,
+}
+
+pub data DamagedMemory {}
+
+pub fn take_apart(machine: Machine) -> Save {
+  // The address is an Int, since the last region may end at 2^32.
+  var regions = List<(Int, Int, Int)>(), address = 0
+  while address < machine.memory.bytes().size {
+    region = machine.memory.region_at(u32(address))
+    regions.push((address, region.end - address, Int(region.access)))
+    address = region.end
+  }
+
+  Save {
+    registers: machine.cpu.registers,
+    pc: machine.cpu.pc,
+    resume_pc: machine.cpu.resume_pc,
+    interrupts_enabled: machine.cpu.interrupts_enabled,
+    bytes: machine.memory.bytes(),
+    regions,
+    cycles: machine.cycles,
+    interrupts_taken: machine.interrupts_taken,
+    waiting_times: machine.waiting_times(),
+  }
+}
+
+// A save may be damaged, so this converts its numbers with `of` and `get`, which can't panic.
+pub fn put_together(save: Save) -> Machine {
+  var memory = Memory.new(MemorySize.of(save.bytes.size) else fail DamagedMemory {})
+  memory.write(0, save.bytes)
+  for (address, size, access) in save.regions {
+    memory.protect(
+      u32.of(address) else fail DamagedMemory {},
+      Size.of(size) else fail DamagedMemory {},
+      Access.all.get(access) else fail DamagedMemory {},
+    )
+  }
+
+  Save { registers, pc, resume_pc, interrupts_enabled, .. } = save
+  cpu = Cpu { registers, pc, resume_pc, interrupts_enabled }
+  Machine.restore(cpu, memory, save.cycles, save.interrupts_taken, save.waiting_times)
+}
+
+fn main() {
+  var machine = Machine.new(assemble([move(to: :r1, from: :r2, count: :r3), :halt]), 8192)
+  machine.cpu.registers[1..4].copy_from([5000, 1000, 3000])
+  machine.memory.protect(6000, 100, :read_only)
+  machine.interrupt_at(9000)
+  _ = machine.run(until: 500)  // This pauses 250 bytes into the move.
+
+  var restored = put_together(take_apart(machine))
+  :faulted(fault) = restored.run() else panic("the protection was lost")
+
+  // Prints "cycle 2000: can't write the byte at 0x00001770, with [9000] waiting".
+  Console.print("cycle {restored.cycles}: {fault}, with {restored.waiting_times()} waiting")
+}
