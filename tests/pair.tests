@@ -2,6 +2,7 @@
 
 import blockcore { Access, Machine, Stop }
 import random { Rng }
+import ../demo/saving { put_together, take_apart }
 import ./model { Model }
 
 pub data Pair { machine: Machine, model: Model }
@@ -27,6 +28,13 @@ pub fn Pair.interrupt_at(edit self, time: Int) {
 pub fn Pair.skip_instruction(edit self) {
   @machine.cpu.pc = @machine.cpu.pc +% 8
   @model.pc = @model.pc +% 8
+}
+
+// Replaces the machine with one that's built from its numbers and bytes. The model just goes on.
+pub fn Pair.save_and_restore(edit self, edit rng: Rng) {
+  var save = take_apart(@machine)
+  rng.shuffle(edit save.waiting_times)
+  @machine = put_together(save)
 }
 
 // Does one of the things that a host may do between runs. It aims at the bytes that the program is

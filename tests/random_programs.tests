@@ -1,5 +1,6 @@
-import blockcore { Access }
+import blockcore { Access, Cpu, Cycle, Machine }
 import random { Rng }
+import ./model { Model }
 import ./pair { Pair }
 
 const memory_size = 1024
@@ -64,9 +65,11 @@ fn random_image(edit rng: Rng) -> List<u8> {
 }
 
 // Pauses at random times, and unprotects each byte that a run faults on, as a pager would. After
-// each run, the host also makes this many changes of its own.
-fn run_to_end(edit pair: Pair, edit rng: Rng, disturbances: Int) {
+// each run, the host also makes this many changes of its own. It may also restore the machine from
+// a save before each run.
+fn run_to_end(edit pair: Pair, edit rng: Rng, disturbances: Int, restores: Bool) {
   for _ in 0..12 {
+    if restores { pair.save_and_restore(edit rng) }
     match pair.run(pair.machine.cycles + rng.below(600)) {
       :paused => {}
       :faulted(:protected(_, address)) if address < memory_size => {
@@ -81,7 +84,7 @@ fn run_to_end(edit pair: Pair, edit rng: Rng, disturbances: Int) {
 
 test "random programs run as they do on the model" (seed: u64) {
   var rng = random.new(seed)
-  disturbances = each(0, 2)
+  (disturbances, restores) = (each(0, 2), each(false, true))
   for _ in 0..20 {
     var pair = Pair.new(random_image(edit rng))
     for _ in 0..rng.below(5) {
@@ -91,7 +94,7 @@ test "random programs run as they do on the model" (seed: u64) {
 
     horizon = 1 + rng.below(1500)
     for _ in 0..rng.below(12) { pair.interrupt_at(rng.below(horizon)) }
-    run_to_end(edit pair, edit rng, disturbances)
+    run_to_end(edit pair, edit rng, disturbances, restores)
   }
 }
 
@@ -99,6 +102,32 @@ test "any bytes run as they do on the model" (image: List<u8>, times: List<u8>) 
   var pair = Pair.new(image)
   for time in times { pair.interrupt_at(time) }
   _ = pair.run(500)
+}
+
+// The counts are often near the top, where a run's own sums would be likeliest to overflow.
+test "a save with any numbers that are accepted runs as it does on the model" (
+  seed: u64,
+  cpu: Cpu,
+  times: List<Cycle>,
+) {
+  var rng = random.new(seed), pair = Pair.new(random_image(edit rng))
+  cycles = each(0, 1000, (1 << 62) - 100, 1 << 62)
+  taken = [0, cycles / 4][rng.below(2)]
+  pending = times.map(time => Int(time)) + List.filled_by(8, _ => cycles + rng.below(600))
+  start = Cpu { ..cpu, pc: [0, cpu.pc][rng.below(2)] }
+  pair.machine = Machine.restore(start, pair.machine.memory, cycles, taken, pending)
+  pair.model = Model {
+    ..pair.model,
+    pending,
+    registers: start.registers,
+    pc: start.pc,
+    resume_pc: start.resume_pc,
+    interrupts_enabled: start.interrupts_enabled,
+    interrupts_taken: taken,
+    cycles,
+  }
+
+  run_to_end(edit pair, edit rng, disturbances: 1, restores: false)
 }
 
 test "every opcode means what it does on the model" {

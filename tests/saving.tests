@@ -1,4 +1,5 @@
 import blockcore { Cpu, Fault, Instruction, Machine, Memory, RestoreError, assemble, move }
+import ../demo/saving { Save, put_together, take_apart }
 
 // This is README.md's first example. Its move starts on cycle 5.
 const program: List<Instruction> = [
@@ -27,6 +28,58 @@ test "the waiting times are in order, with those that are repeated or overdue" {
   expect machine.run(until: 209) == :paused and machine.cycles == 209
   expect machine.cpu.pc == 8 and not machine.cpu.interrupts_enabled
   expect machine.interrupts_taken == 1 and machine.waiting_times() == [205, 3000, 9000]
+}
+
+fn restored(machine: Machine) -> Machine {
+  save = take_apart(machine)
+  result = put_together(save)
+  expect take_apart(result) == save
+  result
+}
+
+fn expect_halted_at_end(edit machine: Machine) {
+  expect machine.run() == :halted and machine.cycles == 6024
+  expect machine.interrupts_taken == 3 and machine.cpu.get(:r9) == 1508
+  expect machine.waiting_times() == [9000]
+}
+
+test "a machine is restored inside a handler, inside a block and at a halt" {
+  var original = with_four_interrupts()
+  _ = original.run(until: 100)
+  _ = original.run(until: 209)
+  var machine = put_together(Save { ..take_apart(original), waiting_times: [9000, 205, 3000] })
+  expect take_apart(machine) == take_apart(original)
+
+  expect machine.run(until: 1000) == :paused and machine.cycles == 1001
+  expect machine.interrupts_taken == 2 and machine.cpu.get(:r9) == 2900
+  expect machine.cpu.registers[1..4] == [5492, 1492, 2508]
+
+  machine = restored(machine)
+  expect_halted_at_end(edit machine)
+  machine = restored(machine)
+  expect_halted_at_end(edit machine)
+}
+
+test "a machine is restored before its first run" {
+  var machine = restored(with_four_interrupts())
+  expect_halted_at_end(edit machine)
+}
+
+fn expect_write_fault(edit machine: Machine) {
+  expect machine.run() == :faulted(:protected(:write, 6000)) and machine.cycles == 2017
+  expect machine.cpu.get(:r3) == 2000 and machine.waiting_times() == [3000, 9000]
+}
+
+test "a machine is restored at a fault, with protection of its own" {
+  var original = with_four_interrupts()
+  original.memory.protect(6000, 100, :read_only)
+  expect_write_fault(edit original)
+
+  var machine = restored(original)
+  expect_write_fault(edit machine)
+  machine.memory.protect(6000, 100, :read_write)
+  expect_halted_at_end(edit machine)
+  expect_write_fault(edit original)
 }
 
 fn restore_new(cycles: Int, interrupts_taken: Int, times: [Int]) -> Machine {
