@@ -97,6 +97,9 @@ fn main() {
     2 * (size - 3),
   )
 
+  // The rest is run by a restored machine, which takes over the memory without copying it.
+  machine = Machine.restore(machine.cpu, take machine.memory, (1 << 62) - 1, 0, [])
+
   // The largest count, with an interrupt after every million bytes. The handler only resumes.
   machine.memory.write(8, assemble([:resume]))
   machine.cpu.interrupts_enabled = true

@@ -1,0 +1,29 @@
+// Checks that a million waiting interrupts are read and restored quickly, and all in order.
+
+import blockcore { Machine, assemble }
+import random
+
+const count = 1_000_000
+
+data TooSlow { time: Duration }
+
+fn main() {
+  start = Clock.monotonic()
+  in_order = List.filled_by(count, i => i)
+  var shuffled = copy in_order, rng = random.new(1)
+  rng.shuffle(edit shuffled)
+
+  var machine = Machine.new(assemble([:enable_interrupts, :resume]), 16)
+  for time in shuffled { machine.interrupt_at(time) }
+  if machine.waiting_times() != in_order { panic("the scheduled times are wrong") }
+
+  var restored = Machine.restore(machine.cpu, machine.memory, 0, 0, shuffled)
+  if restored.waiting_times() != in_order { panic("the restored times are wrong") }
+
+  // After the first cycle, each interrupt takes 5 with its handler.
+  _ = restored.run(until: 1 + 5 * (count - 1))
+  if restored.waiting_times() != [count - 1] { panic("the wrong interrupts were taken") }
+
+  time = Clock.monotonic() - start
+  if time > 3s { fail TooSlow { time } }
+}
