@@ -200,6 +200,12 @@ The emulator would share a mistake in the definition, so these are proved too, m
 - If a handler puts back the registers, the memory and `resume_pc`, a block resumes with the very step that was held up.
 - A block's pointers move by just as many bytes as its count goes down, and no other register changes.
 
+Of saving and restoring:
+- `waiting_times` gives each interrupt that's waiting, as often as it's waiting, earliest first.
+- `Machine.restore` never panics, whatever the numbers. It refuses just what's in the table of errors, and names the first part that's wrong. Otherwise the machine has just the parts that were given, so no waiting interrupt is lost, repeated or moved. All that's proved of a run holds for it too.
+- Up to cycle 2^62, any machine's parts are accepted, with the times in any order. The restored machine then runs just as the original does.
+- A memory that's built from another's `bytes` and `region_at`, by `write` and `protect`, has the same bytes and protection.
+
 And around a run:
 - `move`, `pad`, `compare`, `search` and `translate` give the opcodes and fields in the table above.
 - `protect` gives just its own bytes their access, and `write` changes just its own. Each fails only if it goes past the end, and then changes nothing. The regions and the pages always match the calls of `protect`.
@@ -212,6 +218,7 @@ The proofs are about calls that return, so they say nothing of one that panics i
 ## What's only tested
 - That the definition, and the opcodes and fields that `decode` gives it, are what this page says. Worked examples check the emulator, and so does a separate model that reads the bytes for itself (tests/model.tests). Random programs are compared with that, under a host that interrupts, pauses, adds and removes protection, and edits the memory and the registers. So are instructions with a protected byte at each edge of what they use.
 - That a whole block's result survives a handler that saves registers in memory, or one that switches tasks.
+- That the example of saving carries every part through plain numbers and back. Random programs are also restored that way before each run, and compared with the model.
 - That the tight loop does the usual work itself (machine.tests). Nothing is proved about speed.
 
-test/largest.sh runs each block instruction around a full 4 GiB memory, test/protection.sh checks that `protect` stays quick with a million ranges, and test/records.sh checks the final state of bench/records.stet, with and without AVX-512.
+test/largest.sh runs each block instruction around a full 4 GiB memory, test/protection.sh checks that `protect` stays quick with a million ranges, test/saving.sh reads and restores a million waiting interrupts, and test/records.sh checks the final state of bench/records.stet, with and without AVX-512.

@@ -37,6 +37,8 @@ pub type Machine {
   pub readonly interrupts_taken: Int,
   pending: Queue,
 }
+  // So a machine's own count of interrupts is never refused, and never overflows.
+  claim 0 <= 4 * @interrupts_taken <= @cycles
 
 // Makes a machine that's about to run a program, which it loads at address 0.
 pub fn Machine.new(program: [u8], memory_size: MemorySize) -> Machine fails OutOfRange {

@@ -1,8 +1,9 @@
-// Claims that compare two runs of the real emulator. Nothing calls these.
+// Claims about several calls of the real emulator, such as two runs. Nothing calls these.
 
 import ./laws { hidden_bytes_never_show, look_alike, pause_is_harmless }
 import ./machine { Machine }
-import ./queue { Cycle }
+import ./memory { Memory }
+import ./queue { Cycle, only_one_order }
 
 // Pausing a run and continuing it changes nothing.
 pub fn pause_changes_nothing(start: Machine, pause: Cycle, until: Cycle) -> ProofOnly<Bool> {
@@ -25,4 +26,47 @@ pub fn no_run_reads_a_hidden_byte(edit a: Machine, edit b: Machine, until: Cycle
   }
 
   a.run(until) == b.run(until)
+}
+
+// A machine's parts are accepted, with its times in any order and any memory that has its bytes and
+// protection. The restored machine has the same times waiting, and goes on as the original does.
+pub fn restoring_changes_nothing(
+  original: Machine,
+  memory: Memory,
+  times: [Cycle],
+  until: Cycle,
+) -> ProofOnly<Bool> {
+  proved require original.cycles <= 1 << 62, is_permutation(times, original.processor().pending)
+  proved require memory.bytes() == original.memory.bytes(),
+    memory.accesses() == original.memory.accesses()
+  claim succeeds and result
+
+  var whole = copy original
+  var restored =
+    Machine.restore(original.cpu, memory, original.cycles, original.interrupts_taken, times)
+  proof only_one_order(restored.processor().pending, original.processor().pending)
+  spec starts_alike = restored.processor() == original.processor()
+  (expected, stop) = (whole.run(until), restored.run(until))
+  proof_only(starts_alike and stop == expected and restored.processor() == whole.processor())
+}
+
+// An importer's calls can read a memory's bytes and regions, and build one that's just the same.
+pub fn memory_can_be_rebuilt(original: Memory) -> Memory {
+  claim succeeds and result.bytes() == original.bytes() and result.accesses() == original.accesses()
+  claim terminates
+
+  size = original.bytes().size
+  var memory = Memory.new(size), address = 0
+  memory.write(0, original.bytes())
+  while address < size {
+    invariant 0 <= address <= size and memory.bytes() == original.bytes()
+    invariant every at in 0..address { memory.accesses()[at] == original.accesses()[at] }
+    decreases size - address
+
+    region = original.region_at(u32(address))
+    memory.protect(u32(address), region.end - address, region.access)
+    address = region.end
+  }
+
+  memory
 }

@@ -121,7 +121,7 @@ spec fn count_in(line: [Cycle], later: Heap<Cycle>, time: Cycle) -> Int {
   line.count_of(time) + later.items().count_of(time)
 }
 
-proof fn only_one_order(a: [Cycle], b: [Cycle]) {
+pub proof fn only_one_order(a: [Cycle], b: [Cycle]) {
   require is_in_order(a), is_in_order(b), every time: Cycle { a.count_of(time) == b.count_of(time) }
   claim a == b
 
