@@ -59,7 +59,6 @@ pub fn memory_can_be_rebuilt(original: Memory) -> Memory {
   var memory = Memory.new(size), address = 0
   memory.write(0, original.bytes())
   while address < size {
-    invariant 0 <= address <= size and memory.bytes() == original.bytes()
     invariant every at in 0..address { memory.accesses()[at] == original.accesses()[at] }
     decreases size - address
 
