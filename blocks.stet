@@ -2,9 +2,9 @@
 //
 // By definition, a block instruction handles one byte in each step, and is then fetched again. Here
 // it handles a stretch of bytes at once. A stretch ends wherever one of those steps could go
-// differently from the one before: at the deadline, at a change of protection, or at a write to the
-// instruction itself or its table. So only its first byte can fault, and by then the registers are
-// exact.
+// differently from the one before: at the deadline, where the protection or the guard may change,
+// or at a write to the instruction itself or its table. So only its first byte can fault, and by
+// then the registers are exact.
 
 import ./bulk
 import ./cpu { Cpu }
@@ -35,7 +35,7 @@ pub fn advance(
   claim pointers_match_count(block, old cpu, cpu)
 
   // Nothing is written outside the pointer's region, or in it unless it's writable.
-  spec region = (old memory).region_at((old cpu).get(block.pointer))
+  spec region = (old memory).span_at((old cpu).get(block.pointer))
   claim every address, byte in (old memory).bytes() {
     memory.bytes()[address] == byte
       or (region.access == :read_write and region.start <= address < region.end)
@@ -269,7 +269,7 @@ fn Lookup.new(memory: Memory, start: u32) -> Lookup {
     invariant every i in done..table_size { lookup.is_readable[i] }
 
     at = start +% u32(done)
-    region = memory.region_at(at)
+    region = memory.span_at(at)
     size = min(table_size - done, region.end - at)
     if region.access.allows(:read) {
       lookup.entries[done..done + size].copy_from(memory.bytes()[at..Int(at) + size])
@@ -338,7 +338,7 @@ fn Cursor.reach(self, memory: Memory, use: Use, limit: Size) -> Size fails Fault
     min(limit, 1) <= result <= limit and @may_use(memory.accesses(), result, use)
   }
 
-  region = memory.region_at(@address)
+  region = memory.span_at(@address)
   if not region.access.allows(use) { fail Fault.protected(use, @address) }
   match @direction {
     :forward => min(limit, region.end - @address)

@@ -6,7 +6,9 @@ import ./cpu { Cpu }
 import ./fault { Fault }
 import ./instructions { Block, Condition, Direction, Instruction, Operator, Register, decode }
 import ./machine { Stop }
-import ./memory { Access, Memory, MemorySize, Use, are_allowed, is_allowed, is_first_refused }
+import ./memory {
+  Access, Memory, MemorySize, Use, are_allowed, combined, is_allowed, is_first_refused, page_count,
+}
 import ./queue { Cycle }
 
 // Everything that a step can depend on.
@@ -16,9 +18,17 @@ pub spec data State {
   resume_pc: u32,
   interrupts_enabled: Bool,
   bytes: List<u8>,
-  accesses: List<Access>,  // One for each byte.
+  protection: List<Access>,  // One for each byte.
+  guards: List<Access>,      // One for each page.
   cycles: Int,
-} where registers.size == 16 and accesses.size == bytes.size and bytes.size <= 1 << 32
+}
+  where registers.size == 16
+    and protection.size == bytes.size
+    and bytes.size <= 1 << 32
+    and guards.size == page_count(bytes.size)
+
+// What a program may do with each byte.
+pub spec fn State.accesses(self) -> [Access] { combined(@protection, @guards) }
 
 pub spec fn state_of(cpu: Cpu, memory: Memory, cycles: Int) -> State {
   State {
@@ -27,7 +37,8 @@ pub spec fn state_of(cpu: Cpu, memory: Memory, cycles: Int) -> State {
     resume_pc: cpu.resume_pc,
     interrupts_enabled: cpu.interrupts_enabled,
     bytes: memory.bytes(),
-    accesses: memory.accesses(),
+    protection: memory.protection(),
+    guards: memory.guards(),
     cycles,
   }
 }
@@ -39,7 +50,7 @@ pub spec data Processor {
   interrupts_taken: Int,
 }
 
-// A program at address 0 of a zeroed memory, with nothing protected.
+// A program at address 0 of a zeroed memory, with nothing protected or guarded.
 pub spec fn Processor.loaded(program: [u8], memory_size: MemorySize) -> Processor {
   require program.size <= memory_size
 
@@ -49,7 +60,8 @@ pub spec fn Processor.loaded(program: [u8], memory_size: MemorySize) -> Processo
     resume_pc: 0,
     interrupts_enabled: false,
     bytes: program + List.filled(memory_size - program.size, u8(0)),
-    accesses: List.filled(memory_size, Access.read_write),
+    protection: List.filled(memory_size, Access.read_write),
+    guards: List.filled(page_count(memory_size), Access.read_write),
     cycles: 0,
   }
 
@@ -95,7 +107,7 @@ pub spec fn State.step(self) -> State fails Stop {
   opaque
 
   claim if succeeds {
-    @cycles < result.cycles <= @cycles + 3 and result.accesses == @accesses
+    @cycles < result.cycles <= @cycles + 3 and result.accesses() == @accesses()
   }
 
   claim never fails :paused
@@ -181,12 +193,12 @@ pub spec fn State.set(self, register: Register, value: u32) -> State {
 }
 
 spec fn State.read(self, address: u32) -> u8 fails Fault {
-  if not is_allowed(@accesses, address, :read) { fail Fault.protected(:read, address) }
+  if not is_allowed(@accesses(), address, :read) { fail Fault.protected(:read, address) }
   @bytes[address]
 }
 
 spec fn State.write(self, address: u32, byte: u8) -> State fails Fault {
-  if not is_allowed(@accesses, address, :write) { fail Fault.protected(:write, address) }
+  if not is_allowed(@accesses(), address, :write) { fail Fault.protected(:write, address) }
   State { ..self, bytes: @bytes.with_item_at(address, byte) }
 }
 
@@ -203,7 +215,7 @@ spec fn State.write_word(self, address: u32, word: u32) -> State fails Fault {
 spec fn State.checked(self, address: u32, size: Int, use: Use) -> u32 fails Fault {
   require size == 4 or size == 8
 
-  if refusal(@accesses, address, size, use) is some(fault) { fail fault }
+  if refusal(@accesses(), address, size, use) is some(fault) { fail fault }
   address
 }
 

@@ -22,7 +22,7 @@ pub proof fn protected_bytes_are_kept(start: Processor, until: Int) {
 }
 
 pub spec fn keeps_protected_bytes(before: State, after: State) -> Bool {
-  after.accesses == before.accesses and every at, access in before.accesses {
+  after.accesses() == before.accesses() and every at, access in before.accesses() {
     access == :read_write or after.bytes[at] == before.bytes[at]
   }
 }
@@ -31,7 +31,7 @@ pub spec fn keeps_protected_bytes(before: State, after: State) -> Bool {
 pub proof fn allowed_bytes_never_fault(start: Processor, until: Int) {
   decreases max(until - start.state.cycles, 0)
   claim if start.run(until).stop is :faulted(:protected(use, address)) {
-    not is_allowed(start.state.accesses, address, use)
+    not is_allowed(start.state.accesses(), address, use)
   }
 
   if start.state.cycles >= until { return }
@@ -113,7 +113,7 @@ pub spec fn look_alike(a: Processor, b: Processor) -> Bool {
 spec fn states_look_alike(a: State, b: State) -> Bool {
   b.bytes.size == a.bytes.size
     and b == State { ..a, bytes: b.bytes }
-    and every at, access in a.accesses { access == :no_access or a.bytes[at] == b.bytes[at] }
+    and every at, access in a.accesses() { access == :no_access or a.bytes[at] == b.bytes[at] }
 }
 
 proof fn step_ignores_hidden_bytes(a: State, b: State) {

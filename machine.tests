@@ -14,6 +14,9 @@ fn expect_one_sprint(instruction: Instruction) {
 
   // This makes the first pointer's page one that's only partly writable.
   if machine.cpu.get(:r3) == 16 { machine.memory.protect(9000, each(0, 1), :no_access) }
+
+  // A guard on a page that isn't used changes nothing.
+  if each(false, true) { machine.memory.set_guard(7 * page_size, :no_access) }
   machine.sprint(100_000)
   expect machine.cpu.pc == 32 and machine.interrupts_taken == 2
 }

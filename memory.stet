@@ -1,4 +1,5 @@
-// The processor's memory: its bytes, and what a program may do with each of them.
+// The processor's memory: its bytes, and what a program may do with each of them. That's whatever
+// both the host's protection of the byte and the guard of its page allow.
 
 import sorted { Entry, SortedMap }
 
@@ -13,6 +14,10 @@ pub type Use = fetch | read | write
 
 pub inline fn Access.allows(self, use: Use) -> Bool {
   if use == :write { self == :read_write } else { self != :no_access }
+}
+
+fn Access.limited_to(self, other: Access) -> Access {
+  if Int(other) < Int(self) { other } else { self }
 }
 
 // The addresses from start up to but not including end, which all have the same access.
@@ -31,16 +36,22 @@ pub const page_size = 1 << 12
 
 pub type Memory {
   contents: List<u8>,
-  regions: Regions,
-  pages: List<Access>,  // These are only there to save searching the regions.
-} where contents.size == regions.size and pages.size == contents.size / page_size + 1
-  claim every page, access in @pages { is_least_access(@regions.accesses, page, access) }
+  regions: Regions,           // The host's protection.
+  page_guards: List<Access>,  // These end with the last that was ever set, so most runs have none.
+  pages: List<Access>,        // These are only there to save looking at the regions and the guards.
+}
+  where contents.size == regions.size
+    and pages.size == contents.size / page_size + 1
+    and page_guards.size <= (contents.size + page_size - 1) / page_size
+  claim every page, access in @pages {
+    is_least_access(@regions.accesses, page, @page_guards.get(page) else :read_write, access)
+  }
 
-// An access allows a use just if every byte of the page does.
-spec fn is_least_access(accesses: [Access], page: Int, access: Access) -> Bool {
+// An access allows a use just if the guard and every byte of the page do.
+spec fn is_least_access(accesses: [Access], page: Int, guard: Access, access: Access) -> Bool {
   (start, end) = (page * page_size, min((page + 1) * page_size, accesses.size))
-  (access == :read_write) == are_allowed(accesses, start, end, :write)
-    and (access != :no_access) == are_allowed(accesses, start, end, :read)
+  (access == :read_write) == (guard == :read_write and are_allowed(accesses, start, end, :write))
+    and (access != :no_access) == (guard != :no_access and are_allowed(accesses, start, end, :read))
 }
 
 // The access of every byte, kept as the longest runs of one access.
@@ -75,7 +86,8 @@ spec fn is_longest_run(accesses: [Access], start: Int, end: Int, access: Access)
 // Makes a memory of zeros, all of which may be read and written.
 pub fn Memory.new(size: MemorySize) -> Memory {
   claim result.bytes().size == size and every byte in result.bytes() { byte == 0 }
-  claim every access in result.accesses() { access == :read_write }
+  claim every access in result.protection() { access == :read_write }
+  claim every guard in result.guards() { guard == :read_write }
 
   var by_end = SortedMap<Int, Region>.new()
   if size > 0 {
@@ -85,12 +97,39 @@ pub fn Memory.new(size: MemorySize) -> Memory {
   Memory {
     contents: List.filled(size, u8(0)),
     regions: Regions { size, by_end, accesses: proof_only(List.filled(size, Access.read_write)) },
+    page_guards: [],
     pages: List.filled(size / page_size + 1, Access.read_write),
   }
 }
 
 // The access of each byte, as the calls of `protect` have left it.
-pub spec fn Memory.accesses(self) -> [Access] { @regions.accesses }
+pub spec fn Memory.protection(self) -> [Access] { @regions.accesses }
+
+// The guard of each page.
+pub spec fn Memory.guards(self) -> [Access] {
+  @page_guards + List.filled(page_count(@contents.size) - @page_guards.size, Access.read_write)
+}
+
+// A short last page counts too.
+pub spec fn page_count(size: Int) -> Int { (size + 4095) / 4096 }
+
+// What a program may do with each byte.
+pub spec fn Memory.accesses(self) -> [Access] { combined(@protection(), @guards()) }
+
+// Each byte has the lesser of its own access and its page's guard.
+pub spec fn combined(protection: [Access], guards: [Access]) -> [Access] {
+  opaque
+
+  require guards.size == page_count(protection.size)
+  claim result.size == protection.size
+  claim every at in 0..protection.size { result[at] == lesser(protection[at], guards[at / 4096]) }
+
+  range_list(0, protection.size).map(at => lesser(protection[at], guards[at / 4096]))
+}
+
+spec fn lesser(a: Access, b: Access) -> Access {
+  if a == :no_access or b == :read_write { a } else { b }
+}
 
 // Whether a program may use the byte at an address.
 pub spec fn is_allowed(accesses: [Access], address: Int, use: Use) -> Bool {
@@ -127,7 +166,7 @@ pub fn Memory.write(edit self, address: u32, data: [u8]) fails OutOfRange {
   claim fails == (address + data.size > before.size)
   claim @bytes()
     == if fails { before } else { before[..address] + data + before[address + data.size..] }
-  claim @accesses() == (old self).accesses()
+  claim @protection() == (old self).protection() and @guards() == (old self).guards()
 
   end = @end_of(address, data.size)
   @contents[address..end].copy_from(data)
@@ -138,21 +177,53 @@ pub fn Memory.protect(edit self, address: u32, size: Size, access: Access) fails
   claim fails == (address + size > @bytes().size)
   claim if fails { identical(self, old self) }
   claim if succeeds {
-    is_changed_to((old self).accesses(), @accesses(), address, address + size, access)
+    is_changed_to((old self).protection(), @protection(), address, address + size, access)
   }
 
-  claim @bytes() == (old self).bytes()
+  claim @bytes() == (old self).bytes() and @guards() == (old self).guards()
 
   end = @end_of(address, size)
   if size == 0 { return }
+  (first, last) = (Int(address) / page_size, (end - 1) / page_size)
+  (first_guard, last_guard) = (@guard_at(address), @guard_at(u32(end - 1)))
   @regions.set(address, end, access)
 
-  (first, last) = (Int(address) / page_size, (end - 1) / page_size)
   stay_readable =
     access != :no_access and @pages[first] != :no_access and @pages[last] != :no_access
   @pages[first..last].fill(access)
-  @pages[first] = @regions.least_access(first, stay_readable)
-  if last > first { @pages[last] = @regions.least_access(last, stay_readable) }
+  for page in first..min(last, @page_guards.size) {
+    @pages[page] = access.limited_to(@page_guards[page])
+  }
+
+  @pages[first] = @regions.least_access(first, first_guard, stay_readable)
+  if last > first {
+    @pages[last] = @regions.least_access(last, last_guard, stay_readable)
+  }
+}
+
+// Returns the guard of the page that an address is in. There's no access past the memory's end.
+pub fn Memory.guard_at(self, address: u32) -> Access {
+  claim result == if address < @bytes().size { @guards()[address / 4096] } else { :no_access }
+
+  if address >= @contents.size { return :no_access }
+  @page_guards.get(address / page_size) else :read_write
+}
+
+// Sets the guard of the page that an address is in.
+pub fn Memory.set_guard(edit self, address: u32, guard: Access) fails OutOfRange {
+  claim fails == (address >= @bytes().size)
+  claim if fails { identical(self, old self) }
+  claim if succeeds {
+    @guards() == (old self).guards().with_item_at(address / 4096, guard)
+  }
+
+  claim @bytes() == (old self).bytes() and @protection() == (old self).protection()
+
+  _ = @end_of(address, 1)
+  page = Int(address) / page_size
+  @page_guards.grow_to(page + 1, :read_write)
+  @page_guards[page] = guard
+  @pages[page] = @regions.least_access(page, guard, @pages[page] != :no_access)
 }
 
 fn Regions.set(edit self, address: u32, end: MemorySize, access: Access) {
@@ -233,15 +304,16 @@ fn remove_between(edit by_end: SortedMap<Int, Region>, low: Int, high: Int) {
 }
 
 // Knowing that a page can be read saves going through all of its regions.
-fn Regions.least_access(self, page: Size, is_known_readable: Bool) -> Access {
+fn Regions.least_access(self, page: Size, guard: Access, is_known_readable: Bool) -> Access {
   require page * page_size < @size
   proved require not is_known_readable
     or are_allowed(@accesses, page * page_size, min((page + 1) * page_size, @size), :read)
-  claim is_least_access(@accesses, page, result)
+  claim is_least_access(@accesses, page, guard, result)
 
+  if guard == :no_access { return :no_access }
   start = u32(page * page_size)
   size = min(page_size, @size - start)
-  if @first_refused(start, size, :write) is none { return :read_write }
+  if @first_refused(start, size, :write) is none { return guard }
   if is_known_readable { return :read_only }
   if @first_refused(start, size, :read) is none { :read_only } else { :no_access }
 }
@@ -256,13 +328,35 @@ internal inline fn Memory.page_allows(self, address: Int, use: Use) -> Bool {
   @pages[address / page_size].allows(use)
 }
 
-// Returns the region that an address is in. What's past the end of the memory is one region.
+// Returns the host's region that an address is in, whatever the guards. What's past the end of the
+// memory is one region.
 pub fn Memory.region_at(self, address: u32) -> Region {
   claim result.start <= address < result.end
   claim result.access == :no_access or result.end <= @contents.size
-  claim is_region(@accesses(), result)
+  claim is_region(@protection(), result)
 
   @regions.at(address)
+}
+
+// Returns some bytes around an address that all give a program the same access. That's the host's
+// region, cut down to one page where there are guards, so that it takes no search of those.
+internal fn Memory.span_at(self, address: u32) -> Region {
+  claim result.start <= address < result.end
+  claim result.access == :no_access or result.end <= @contents.size
+  claim every at in result.start..min(result.end, @contents.size) {
+    @accesses()[at] == result.access
+  }
+
+  region = @regions.at(address)
+  page = Int(address) / page_size
+  guard = @page_guards.get(page)
+    else return Region { ..region, start: max(region.start, @page_guards.size * page_size) }
+
+  Region {
+    start: max(region.start, page * page_size),
+    end: min(region.end, (page + 1) * page_size),
+    access: region.access.limited_to(guard),
+  }
 }
 
 // A region is a longest run of one access, or all that's past the end of the memory.
@@ -332,7 +426,29 @@ pub fn Memory.first_refused(self, address: u32, size: Size, use: Use) -> u32? {
 
   before_wrap = min(size, address_count - Int(address))
   after_wrap = min(size, address_count) - before_wrap
-  @regions.first_refused(address, before_wrap, use) else @regions.first_refused(0, after_wrap, use)
+  @find_refused(address, before_wrap, use) else @find_refused(0, after_wrap, use)
+}
+
+// This goes a page at a time as far as there are guards, and from there by the regions alone.
+fn Memory.find_refused(self, address: u32, size: Size, use: Use) -> u32? {
+  proved require address + size <= address_count
+  claim is_first_refused(@accesses(), address, size, use, result)
+
+  end = Int(address) + size
+  guarded_end = min(end, min(@page_guards.size * page_size, @contents.size))
+  var at: Int = address
+  while at < guarded_end {
+    page = at / page_size
+    next = min((page + 1) * page_size, guarded_end)
+    if not @page_allows(at, use) {
+      if not @page_guards[page].allows(use) { return u32(at) }
+      if @regions.first_refused(u32(at), next - at, use) is some(found) { return found }
+    }
+
+    at = next
+  }
+
+  if at == end { none } else { @regions.first_refused(u32(at), end - at, use) }
 }
 
 // What's found is refused and all before it is allowed. If nothing is found, all is allowed.

@@ -93,5 +93,71 @@ test "pages and regions follow any changes of protection" (seed: u64) {
   }
 }
 
+test "a short last page has a guard, and nothing past the end does" {
+  var memory = Memory.new(page_size + 10)
+  past = each(u32(page_size + 10), 2 * page_size, 0xffff_ffff)
+  expect memory.set_guard(past, :read_only) fails OutOfRange { size: 1, .. }
+  expect memory.guard_at(past) == :no_access and memory.guard_at(page_size) == :read_write
+
+  memory.set_guard(page_size + 9, :read_only)
+  expect memory.guard_at(page_size) == :read_only and memory.guard_at(page_size - 1) == :read_write
+  expect memory.first_refused(0, 9000, :write) == page_size
+  expect memory.first_refused(0, 9000, :read) == page_size + 10
+}
+
+test "the host writes through a guard" {
+  var memory = Memory.new(2)
+  memory.set_guard(0, :no_access)
+  memory.write(0, "ab")
+  expect memory.bytes() == ['a', 'b'] and memory.guard_at(0) == :no_access
+}
+
+test "guards and protection leave each other alone, and a program needs both" (seed: u64) {
+  var rng = random.new(seed)
+  size = 4 * page_size + [0, 1, 100][rng.below(3)]
+
+  // The model has a protection for the bytes between each place and the next, which are in one
+  // page.
+  var places = List.filled_by(5, page => page * page_size) + List.filled_by(5, _ => rng.below(size))
+  places.push(size)
+  places.sort()
+  places.dedup()
+  var memory = Memory.new(size), guards = [Access.read_write; 5]
+  var protection = List.filled(places.size - 1, Access.read_write), unguarded = Memory.new(size)
+  for _ in 0..10 {
+    (first, access) = (rng.below(protection.size), Access.all[rng.below(3)])
+    start = places[first]
+    if rng.below(2) == 0 {
+      memory.set_guard(u32(start), access)
+      guards[start / page_size] = access
+    } else {
+      last = first + rng.below(places.size - first)
+      memory.protect(u32(start), places[last] - start, access)
+      unguarded.protect(u32(start), places[last] - start, access)
+      protection[first..last].fill(access)
+    }
+
+    use = Use.all[rng.below(3)]
+    is_open = List.filled_by(protection.size, i => {
+      protection[i].allows(use) and guards[places[i] / page_size].allows(use)
+    })
+
+    for i in 0..protection.size {
+      refused = places[i + (is_open[i..].find(false) else (is_open.size - i))]
+      for address in [u32(places[i]), u32(places[i + 1] - 1)] {
+        expect memory.guard_at(address) == guards[address / page_size]
+        expect memory.region_at(address) == unguarded.region_at(address)
+        expected = max(refused, address)
+        expect memory.first_refused(address, size + 1, use) == u32(expected)
+        expect memory.first_refused(address, expected - address, use) is none
+      }
+
+      if places[i] % page_size == 0 {
+        expect memory.page_allows(places[i], use) == (refused >= min(places[i] + page_size, size))
+      }
+    }
+  }
+}
+
 expect "{OutOfRange { address: 2, size: 3, memory_size: 4 }}"
   == "3 bytes at address 2 don't fit in a memory of 4"

@@ -31,7 +31,7 @@ simd fn Machine.sprint(edit self, until: Cycle) {
   known = @pending.upcoming().size
   var taken: Size = 0, due = @pending.earliest()
 
-  // Only the host can change protection, so a region that could be run stays that way in here.
+  // A sprint stops before a `:guard`, so bytes that could be run stay that way in here.
   var code_start: MemorySize = 0, code_end: MemorySize = 0
   while @cycles < until {
     invariant taken <= known and @sprinting(registers, taken).run(until) == expected
@@ -58,7 +58,7 @@ simd fn Machine.sprint(edit self, until: Cycle) {
     pc = @cpu.pc
     if pc % instruction_size != 0 { break }
     if pc < code_start or pc >= code_end {
-      region = @memory.region_at(pc)
+      region = @memory.span_at(pc)
       if not region.access.allows(:fetch) { break }
       (code_start, code_end) = (region.start, region.end)
     }
@@ -425,7 +425,7 @@ inline fn check_block(memory: Memory, first: u32, size: Size, direction: Directi
 }
 
 fn region_allows(memory: Memory, start: u32, end: Int, use: Use) -> Bool {
-  region = memory.region_at(start)
+  region = memory.span_at(start)
   region.access.allows(use) and end <= region.end
 }
 

@@ -32,10 +32,10 @@ spec fn after_passing(start: State, block: Block, n: Int, bytes: [u8]) -> State 
 // last may overwrite the instruction, or an entry that a translate needs.
 spec fn can_pass(start: State, block: Block, n: Int, bytes: [u8]) -> Bool {
   (a, b, direction) = (start.get(block.pointer), start.get(block.operand), block.direction)
-  can_write = is_block_allowed(start.accesses, a, n, direction, :write)
+  can_write = is_block_allowed(start.accesses(), a, n, direction, :write)
     and misses(a, n - 1, direction, start.pc, 8)
-  only_reads = is_block_allowed(start.accesses, a, n, direction, :read) and bytes == start.bytes
-  can_read_operand = is_block_allowed(start.accesses, b, n, direction, :read)
+  only_reads = is_block_allowed(start.accesses(), a, n, direction, :read) and bytes == start.bytes
+  can_read_operand = is_block_allowed(start.accesses(), b, n, direction, :read)
   0 <= n <= start.get(block.count) and bytes.size == start.bytes.size and match block.operation {
     :move => can_write and can_read_operand and is_moved(start.bytes, bytes, a, b, n, direction)
     :pad => can_write and is_padded(start.bytes, bytes, a, n, direction, u8.wrap(b))
@@ -43,7 +43,7 @@ spec fn can_pass(start: State, block: Block, n: Int, bytes: [u8]) -> Bool {
       only_reads and can_read_operand and is_compare_end(start.bytes, a, b, n, direction, n)
     :search => only_reads and is_search_end(start.bytes, a, n, direction, u8.wrap(b), n)
     :translate => can_write
-      and has_entries(start.bytes, start.accesses, a, n, direction, b)
+      and has_entries(start.bytes, start.accesses(), a, n, direction, b)
       and is_translated(start.bytes, bytes, a, n, direction, b)
   }
 }
@@ -134,7 +134,7 @@ proof fn last_step(start: State, block: Block, n: Int, bytes: [u8]) {
 }
 
 proof fn same_instruction(start: State, later: State, block: Block) {
-  require is_at(start, block), later.pc == start.pc, later.accesses == start.accesses
+  require is_at(start, block), later.pc == start.pc, later.accesses() == start.accesses()
   require keeps_instruction(start, later.bytes)
   claim is_at(later, block)
 }
@@ -148,8 +148,8 @@ proof fn block_step(start: State, block: Block, end: State, deadline: Int) {
 // A compare or a search is at the byte that it's looking for.
 spec fn finds_byte(state: State, block: Block) -> Bool {
   (a, b) = (state.get(block.pointer), state.get(block.operand))
-  state.get(block.count) > 0 and is_allowed(state.accesses, a, :read) and match block.operation {
-    :compare => is_allowed(state.accesses, b, :read) and state.bytes[a] != state.bytes[b]
+  state.get(block.count) > 0 and is_allowed(state.accesses(), a, :read) and match block.operation {
+    :compare => is_allowed(state.accesses(), b, :read) and state.bytes[a] != state.bytes[b]
     :search => state.bytes[a] == u8.wrap(b)
     :move | :pad | :translate => false
   }

@@ -30,12 +30,16 @@ fn pair_for(instruction: Instruction, registers: [Int; 3], filler: u8) -> Pair {
   Pair.new(image)
 }
 
-// Runs the program with the byte at an edge protected, and then with each of its neighbors.
+// Runs the program with the byte at an edge protected or guarded, and then each of its neighbors.
 fn try_around(start: Pair, edge: Int) {
   for address in edge - 1..=edge + 1 {
     for access in [Access.no_access, :read_only] {
       var pair = copy start
       pair.protect(address, 1, access)
+      expect pair.run(100_000) != :paused
+
+      pair = copy start
+      pair.set_guard(address, access)
       expect pair.run(100_000) != :paused
     }
   }

@@ -6,6 +6,7 @@ import blockcore { Access, Fault, Stop, Use }
 pub data Model {
   bytes: List<u8>,
   access: List<Access>,  // One for each byte.
+  guards: List<Access>,  // One for each page.
   pending: List<Int> = [],
   registers: [u32; 16] = [0; 16],
   pc: u32 = 0,
@@ -147,9 +148,12 @@ fn Model.put(edit self, address: u32, size: Int, value: u32) fails Fault {
 fn Model.check(self, address: u32, size: Int, use: Use) fails Fault {
   if Int(address) % size != 0 { fail Fault.misaligned(address) }
   for at in Int(address)..Int(address) + size {
-    access = @access.get(at) else Access.no_access
-    if access == :no_access or (access == :read_only and use == :write) {
+    if at >= @bytes.size or refuses(@access[at], use) or refuses(@guards[at / 4096], use) {
       fail Fault.protected(use, u32(at))
     }
   }
+}
+
+fn refuses(access: Access, use: Use) -> Bool {
+  access == :no_access or (access == :read_only and use == :write)
 }

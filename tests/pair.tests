@@ -11,13 +11,22 @@ pub data Pair { machine: Machine, model: Model }
 pub fn Pair.new(image: [u8]) -> Pair {
   Pair {
     machine: Machine.new(image, image.size),
-    model: Model { bytes: copy image, access: List.filled(image.size, Access.read_write) },
+    model: Model {
+      bytes: copy image,
+      access: List.filled(image.size, Access.read_write),
+      guards: List.filled(image.size.ceil_div(4096), Access.read_write),
+    },
   }
 }
 
 pub fn Pair.protect(edit self, address: Int, size: Int, access: Access) {
   @machine.memory.protect(u32(address), size, access)
   @model.access[address..address + size].fill(access)
+}
+
+pub fn Pair.set_guard(edit self, address: Int, guard: Access) {
+  @machine.memory.set_guard(u32(address), guard)
+  @model.guards[address / 4096] = guard
 }
 
 pub fn Pair.interrupt_at(edit self, time: Int) {
@@ -74,5 +83,6 @@ pub fn Pair.run(edit self, until: Int) -> Stop {
   expect @machine.waiting_times() == @model.pending.sorted()
   expect @machine.cycles == @model.cycles
   expect @machine.memory.bytes() == @model.bytes
+  for page, guard in @model.guards { expect @machine.memory.guard_at(u32(4096 * page)) == guard }
   stop
 }
