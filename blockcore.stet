@@ -17,6 +17,7 @@ import ./queue
 pub type Cpu = cpu.Cpu
 pub type Cycle = queue.Cycle
 pub type Fault = fault.Fault
+pub type FaultState = cpu.FaultState
 pub type Machine = machine.Machine
 pub type RestoreError = machine.RestoreError
 pub type Stop = machine.Stop
@@ -27,6 +28,9 @@ pub type MemorySize = memory.MemorySize
 pub type OutOfRange = memory.OutOfRange
 pub type Region = memory.Region
 pub type Use = memory.Use
+
+// How many bytes a guard covers.
+pub const page_size = memory.page_size
 
 pub type Block = instructions.Block
 pub type Condition = instructions.Condition

@@ -6,6 +6,17 @@ pub data Cpu {
   pc: u32 = 0,
   resume_pc: u32 = 0,  // Where the latest interrupt came.
   interrupts_enabled: Bool = false,
+  fault: FaultState = FaultState {},
+}
+
+// The program's own fault handler, and what was noted when it was last entered.
+pub data FaultState {
+  handler: u32 = 0,  // 0 means that there's none.
+  pc: u32 = 0,
+  cause: u32 = 0,
+  address: u32 = 0,
+  interrupts_were_enabled: Bool = false,
+  is_handling: Bool = false,
 }
 
 pub fn Cpu.get(self, register: Register) -> u32 { @registers[Int(register)] }

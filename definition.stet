@@ -2,7 +2,7 @@
 // emulator is proved to match it. A step calls none of the emulator's code but `decode`, so that a
 // slip elsewhere can't be in both.
 
-import ./cpu { Cpu }
+import ./cpu { Cpu, FaultState }
 import ./fault { Fault }
 import ./instructions { Block, Condition, Direction, Instruction, Operator, Register, decode }
 import ./machine { Stop }
@@ -17,6 +17,7 @@ pub spec data State {
   pc: u32,
   resume_pc: u32,
   interrupts_enabled: Bool,
+  fault: FaultState,
   bytes: List<u8>,
   protection: List<Access>,  // One for each byte.
   guards: List<Access>,      // One for each page.
@@ -36,6 +37,7 @@ pub spec fn state_of(cpu: Cpu, memory: Memory, cycles: Int) -> State {
     pc: cpu.pc,
     resume_pc: cpu.resume_pc,
     interrupts_enabled: cpu.interrupts_enabled,
+    fault: cpu.fault,
     bytes: memory.bytes(),
     protection: memory.protection(),
     guards: memory.guards(),
@@ -59,6 +61,14 @@ pub spec fn Processor.loaded(program: [u8], memory_size: MemorySize) -> Processo
     pc: 0,
     resume_pc: 0,
     interrupts_enabled: false,
+    fault: FaultState {
+      handler: 0,
+      pc: 0,
+      cause: 0,
+      address: 0,
+      interrupts_were_enabled: false,
+      is_handling: false,
+    },
     bytes: program + List.filled(memory_size - program.size, u8(0)),
     protection: List.filled(memory_size, Access.read_write),
     guards: List.filled(page_count(memory_size), Access.read_write),
@@ -107,7 +117,7 @@ pub spec fn State.step(self) -> State fails Stop {
   opaque
 
   claim if succeeds {
-    @cycles < result.cycles <= @cycles + 3 and result.accesses() == @accesses()
+    @cycles < result.cycles <= @cycles + 3 and result.protection == @protection
   }
 
   claim never fails :paused
@@ -131,6 +141,18 @@ pub spec fn State.execute(self, instruction: Instruction) -> State fails Fault {
     :disable_interrupts => State { ..@next(1), interrupts_enabled: false }
     :resume => State { ..@jump_to(@resume_pc), interrupts_enabled: true }
     :swap_resume(a) => State { ..@set(a, @resume_pc).next(1), resume_pc: @get(a) }
+    :on_fault(a) => State { ..@next(1), fault: FaultState { ..@fault, handler: @get(a) } }
+    :retry => State {
+      ..@jump_to(@fault.pc),
+      interrupts_enabled: @fault.interrupts_were_enabled,
+      fault: FaultState { ..@fault, is_handling: false },
+    }
+    :fault_info(a, b) => @set(a, @fault.cause).set(b, @fault.address).next(1)
+    :swap_fault(a) => State {
+      ..@set(a, @fault.pc).next(1),
+      fault: FaultState { ..@fault, pc: @get(a) },
+    }
+    :guard(a, b) => @guard(@get(a), @get(b)).next(1)
     :set(a, k) => @set(a, k).next(1)
     :add_constant(a, b, k) => @set(a, wrap(@get(b) + k)).next(1)
     :compute(operator, a, b, c) => @set(a, compute(operator, @get(b), @get(c))).next(1)
@@ -190,6 +212,12 @@ pub spec fn State.get(self, register: Register) -> u32 { @registers[Int(register
 
 pub spec fn State.set(self, register: Register, value: u32) -> State {
   State { ..self, registers: @registers.with_item_at(Int(register), value) }
+}
+
+spec fn State.guard(self, address: u32, b: u32) -> State fails Fault {
+  if address >= @bytes.size { fail Fault.protected(:write, address) }
+  guard = if b == 0 { Access.no_access } else if b == 1 { :read_only } else { :read_write }
+  State { ..self, guards: @guards.with_item_at(address / 4096, guard) }
 }
 
 spec fn State.read(self, address: u32) -> u8 fails Fault {

@@ -64,6 +64,11 @@ pub type Instruction =
   | disable_interrupts
   | resume
   | swap_resume(Register)
+  | on_fault(Register)
+  | retry
+  | fault_info(Register, Register)
+  | swap_fault(Register)
+  | guard(Register, Register)
   | set(Register, u32)
   | add_constant(Register, Register, i32)
   | compute(Operator, Register, Register, Register)
@@ -97,6 +102,11 @@ pub fn encode(instruction: Instruction) -> u64 {
     :disable_interrupts => pack(0x03)
     :resume => pack(0x04)
     :swap_resume(register) => pack(0x05, register)
+    :on_fault(handler) => pack(0x06, handler)
+    :retry => pack(0x07)
+    :fault_info(cause, address) => pack(0x0a, cause, address)
+    :swap_fault(register) => pack(0x0b, register)
+    :guard(address, access) => pack(0x0c, address, access)
     :set(to, value) => pack(0x08, to, constant: i32.wrap(value))
     :add_constant(to, from, amount) => pack(0x09, to, from, constant: amount)
     :compute(operator, to, left, right) => pack(0x10 + Int(operator), to, left, right)
@@ -134,7 +144,7 @@ pub inline fn decode(word: u64) -> Instruction? {
   spec fields = word.le_bytes()
   claim (result is not none)
     == (fields[1] < 16 and fields[2] < 16 and fields[3] < 16 and match fields[0] {
-      0x01..=0x05 | 0x08 | 0x09 | 0x10..=0x16 | 0x20..=0x23 | 0x30..=0x32 | 0x34..=0x37 => true
+      0x01..=0x0c | 0x10..=0x16 | 0x20..=0x23 | 0x30..=0x32 | 0x34..=0x37 => true
       0x40..=0x49 => fields[1] != fields[2] and fields[1] != fields[3] and fields[2] != fields[3]
       else => false
     })
@@ -151,8 +161,13 @@ pub inline fn decode(word: u64) -> Instruction? {
     0x03 => :disable_interrupts
     0x04 => :resume
     0x05 => :swap_resume(a)
+    0x06 => :on_fault(a)
+    0x07 => :retry
     0x08 => :set(a, u32.wrap(constant))
     0x09 => :add_constant(a, b, constant)
+    0x0a => :fault_info(a, b)
+    0x0b => :swap_fault(a)
+    0x0c => :guard(a, b)
     0x10..=0x16 => :compute(Operator.all[opcode - 0x10], a, b, c)
     0x20..=0x21 => :load(Width.all[opcode - 0x20], a, b, constant)
     0x22..=0x23 => :store(Width.all[opcode - 0x22], a, b, constant)

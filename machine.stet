@@ -12,7 +12,7 @@ import ./instructions {
   instruction_size,
 }
 import ./laws { accounts_for_interrupts, keeps_protected_bytes }
-import ./memory { Memory, MemorySize, OutOfRange, Use, are_allowed, is_allowed, page_size }
+import ./memory { Access, Memory, MemorySize, OutOfRange, Use, are_allowed, is_allowed, page_size }
 import ./proofs/steps { leads_to, one_step, steps_are_part_of_run }
 import ./proofs/stretches { is_at, is_block_allowed, is_next, is_stretch, one_more_step }
 import ./queue { Cycle, Queue, no_limit }
@@ -223,6 +223,18 @@ fn Machine.step(edit self, deadline: Cycle) -> Bool fails Fault {
       @cpu.interrupts_enabled = true
     }
     :swap_resume(register) => swap(edit @cpu.resume_pc, edit @cpu.registers[Int(register)])
+    :on_fault(handler) => @cpu.fault.handler = @cpu.get(handler)
+    :retry => {
+      next = @cpu.fault.pc
+      @cpu.interrupts_enabled = @cpu.fault.interrupts_were_enabled
+      @cpu.fault.is_handling = false
+    }
+    :fault_info(cause, address) => {
+      @cpu.set(cause, @cpu.fault.cause)
+      @cpu.set(address, @cpu.fault.address)
+    }
+    :swap_fault(register) => swap(edit @cpu.fault.pc, edit @cpu.registers[Int(register)])
+    :guard(address, access) => guard(edit @memory, @cpu.get(address), @cpu.get(access))
     :set(to, value) => @cpu.set(to, value)
     :add_constant(to, from, amount) => @cpu.set(to, @cpu.get(from) +% u32.wrap(amount))
     :compute(operator, to, left, right) => {
@@ -304,6 +316,16 @@ fn store(edit memory: Memory, width: Width, address: u32, value: u32) fails Faul
     :byte => memory.bytes()[address] = u8.wrap(value)
     :word => memory.bytes().store_le32(address, value)
   }
+}
+
+fn guard(edit memory: Memory, address: u32, code: u32) fails Fault {
+  access: Access = match code {
+    0 => :no_access
+    1 => :read_only
+    else => :read_write
+  }
+
+  memory.set_guard(address, access) catch _ { fail Fault.protected(:write, address) }
 }
 
 inline fn check_access(memory: Memory, address: u32, size: Size, use: Use) fails Fault {

@@ -1,6 +1,6 @@
 must only panic explicitly
 
-import blockcore { Access, Cpu, Machine, Memory, MemorySize, assemble, move }
+import blockcore { Access, Cpu, FaultState, Machine, Memory, MemorySize, assemble, move, page_size }
 
 // Plain numbers and bytes, to write in any format.
 pub data Save {
@@ -8,8 +8,10 @@ pub data Save {
   pc: u32,
   resume_pc: u32,
   interrupts_enabled: Bool,
+  fault: FaultState,  // Four numbers and two flags.
   bytes: List<u8>,
   regions: List<(Int, Int, Int)>,  // Each has an address, a size and an access.
+  guards: List<(Int, Int)>,        // Each has a page's address and an access.
   cycles: Int,
   interrupts_taken: Int,
   waiting_times: List<Int>,
@@ -26,13 +28,20 @@ pub fn take_apart(machine: Machine) -> Save {
     address = region.end
   }
 
+  var guards = List<(Int, Int)>()
+  for page in 0..machine.memory.bytes().size by page_size {
+    guards.push((page, Int(machine.memory.guard_at(u32(page)))))
+  }
+
   Save {
     registers: machine.cpu.registers,
     pc: machine.cpu.pc,
     resume_pc: machine.cpu.resume_pc,
     interrupts_enabled: machine.cpu.interrupts_enabled,
+    fault: machine.cpu.fault,
     bytes: machine.memory.bytes(),
     regions,
+    guards,
     cycles: machine.cycles,
     interrupts_taken: machine.interrupts_taken,
     waiting_times: machine.waiting_times(),
@@ -51,8 +60,15 @@ pub fn put_together(save: Save) -> Machine {
     )
   }
 
-  Save { registers, pc, resume_pc, interrupts_enabled, .. } = save
-  cpu = Cpu { registers, pc, resume_pc, interrupts_enabled }
+  for (page, guard) in save.guards {
+    memory.set_guard(
+      u32.of(page) else fail DamagedMemory {},
+      Access.all.get(guard) else fail DamagedMemory {},
+    )
+  }
+
+  Save { registers, pc, resume_pc, interrupts_enabled, fault, .. } = save
+  cpu = Cpu { registers, pc, resume_pc, interrupts_enabled, fault }
   Machine.restore(cpu, memory, save.cycles, save.interrupts_taken, save.waiting_times)
 }
 

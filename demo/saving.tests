@@ -23,3 +23,13 @@ test "a damaged region is refused" {
   expect put_together(save) fails DamagedMemory {}
   expect put_together(with_region(15, 2, 0)) fails OutOfRange { .. }
 }
+
+fn with_guard(page: Int, guard: Int) -> Save {
+  Save { ..take_apart(Machine.new([], 16)), guards: [(page, guard)] }
+}
+
+test "a damaged guard is refused" {
+  save = each(with_guard(each(-1, 1 << 32), 0), with_guard(0, each(-1, 3)))
+  expect put_together(save) fails DamagedMemory {}
+  expect put_together(with_guard(16, 0)) fails OutOfRange { .. }
+}

@@ -1,7 +1,7 @@
 // The processor as README.md describes it, one step and one byte at a time. It's slow on purpose,
 // and calls none of the package's code, so that a slip can't be in both.
 
-import blockcore { Access, Fault, Stop, Use }
+import blockcore { Access, Fault, FaultState, Stop, Use }
 
 pub data Model {
   bytes: List<u8>,
@@ -12,6 +12,7 @@ pub data Model {
   pc: u32 = 0,
   resume_pc: u32 = 0,
   interrupts_enabled: Bool = false,
+  fault: FaultState = FaultState {},
   interrupts_taken: Int = 0,
   cycles: Int = 0,
 }
@@ -51,8 +52,22 @@ fn Model.step(edit self) -> Bool fails Fault {
     0x03 => @interrupts_enabled = false
     0x04 => (next, @interrupts_enabled) = (@resume_pc, true)
     0x05 => (@registers[a], @resume_pc) = (@resume_pc, x)
+    0x06 => @fault.handler = x
+    0x07 => {
+      (next, @interrupts_enabled) = (@fault.pc, @fault.interrupts_were_enabled)
+      @fault.is_handling = false
+    }
     0x08 => @registers[a] = constant
     0x09 => @registers[a] = y +% constant
+    0x0a => {
+      @registers[a] = @fault.cause
+      @registers[b] = @fault.address
+    }
+    0x0b => (@registers[a], @fault.pc) = (@fault.pc, x)
+    0x0c => {
+      if x >= @bytes.size { fail Fault.protected(:write, x) }
+      @guards[x / 4096] = [Access.no_access, :read_only].get(y) else :read_write
+    }
     0x10 => @registers[a] = y +% z
     0x11 => @registers[a] = y -% z
     0x12 => @registers[a] = y & z

@@ -79,6 +79,7 @@ pub fn Pair.run(edit self, until: Int) -> Stop {
   expect @machine.cpu.registers == @model.registers
   expect @machine.cpu.pc == @model.pc and @machine.cpu.resume_pc == @model.resume_pc
   expect @machine.cpu.interrupts_enabled == @model.interrupts_enabled
+  expect @machine.cpu.fault == @model.fault
   expect @machine.interrupts_taken == @model.interrupts_taken
   expect @machine.waiting_times() == @model.pending.sorted()
   expect @machine.cycles == @model.cycles

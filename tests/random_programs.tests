@@ -123,6 +123,7 @@ test "a save with any numbers that are accepted runs as it does on the model" (
     pc: start.pc,
     resume_pc: start.resume_pc,
     interrupts_enabled: start.interrupts_enabled,
+    fault: start.fault,
     interrupts_taken: taken,
     cycles,
   }

@@ -1,4 +1,6 @@
-import blockcore { Cpu, Fault, Instruction, Machine, Memory, RestoreError, assemble, move }
+import blockcore {
+  Cpu, Fault, FaultState, Instruction, Machine, Memory, RestoreError, assemble, move,
+}
 import ../demo/saving { Save, put_together, take_apart }
 
 // This is README.md's first example. Its move starts on cycle 5.
@@ -121,6 +123,13 @@ test "a pc that will fault is accepted" {
   (pc, fault) = each((u32(3), Fault.misaligned(3)), (8192, :protected(:fetch, 8192)))
   var machine = Machine.restore(Cpu { pc }, Memory.new(8192), 50, 1, [7])
   expect machine.run() == :faulted(fault) and machine.cycles == 50
+}
+
+test "a machine that's restored without a fault state or guards has no handler and no guards" {
+  cpu = Cpu { registers: [1; 16], pc: 4096, resume_pc: 0, interrupts_enabled: true }
+  var machine = Machine.restore(cpu, Memory.new(8192), 50, 1, [])
+  expect machine.run() == :faulted(:illegal_instruction) and machine.cpu.fault == FaultState {}
+  expect machine.memory.first_refused(0, 8192, :write) is none
 }
 
 expect "{RestoreError.bad_cycles(-1)}" == "the cycle count -1 isn't from 0 to 2^62"
