@@ -80,7 +80,8 @@ pub spec fn Processor.loaded(program: [u8], memory_size: MemorySize) -> Processo
 
 pub spec data Ending { stop: Stop, processor: Processor }
 
-// Takes each step or interrupt that begins before `until`, unless the program halts or faults.
+// Takes each step or interrupt that begins before `until`, unless the program halts or has a fault
+// that it can't handle.
 pub spec fn Processor.run(self, until: Int) -> Ending {
   opaque
 
@@ -88,7 +89,7 @@ pub spec fn Processor.run(self, until: Int) -> Ending {
 
   if @state.cycles >= until { return Ending { stop: :paused, processor: self } }
   if @is_interrupt_due() { return @interrupt().run(until) }
-  state = @state.step() catch stop { return Ending { stop, processor: self } }
+  state = @state.step_or_handle() catch stop { return Ending { stop, processor: self } }
   Processor { ..self, state }.run(until)
 }
 
@@ -110,6 +111,43 @@ pub spec fn Processor.interrupt(self) -> Processor {
     pending: @pending[1..],
     interrupts_taken: @interrupts_taken + 1,
   }
+}
+
+// Takes a step, or else enters the fault handler.
+pub spec fn State.step_or_handle(self) -> State fails Stop {
+  @step() catch stop {
+    :faulted(fault) = stop else fail stop
+    if @goes_to_host(fault) { fail stop }
+    @enter_fault_handler(fault)
+  }
+}
+
+pub spec fn State.goes_to_host(self, fault: Fault) -> Bool {
+  if @fault.handler == 0 or @fault.is_handling { return true }
+  :protected(use, address) = fault else return false
+  address < @bytes.size and is_allowed(@guards, address / 4096, use)
+}
+
+pub spec fn State.enter_fault_handler(self, fault: Fault) -> State {
+  noted = FaultState {
+    handler: @fault.handler,
+    pc: @pc,
+    cause: match fault {
+      :protected(:fetch, _) => 1
+      :protected(:read, _) => 2
+      :protected(:write, _) => 3
+      :misaligned(_) => 4
+      :illegal_instruction => 5
+    },
+    address: match fault {
+      :protected(_, address) | :misaligned(address) => address
+      :illegal_instruction => @pc
+    },
+    interrupts_were_enabled: @interrupts_enabled,
+    is_handling: true,
+  }
+
+  State { ..self, fault: noted, pc: @fault.handler, interrupts_enabled: false, cycles: @cycles + 4 }
 }
 
 // Returns the state after one step. A halt or a fault has no such state.

@@ -22,6 +22,7 @@ import ./rows
 const handler_address = 8
 
 const interrupt_cycles = 4
+const fault_cycles = 4
 
 // This leaves a restored machine as many cycles again before its count would overflow.
 const max_restored_cycles = 1 << 62
@@ -133,8 +134,9 @@ pub fn Machine.waiting_times(self) -> List<Cycle> {
   @pending.list()
 }
 
-// Runs until the program halts or faults, or else pauses when `until` cycles have passed since the
-// machine started. A step that began before then is finished. Call it again to continue.
+// Runs until the program halts or has a fault that it can't handle, or else pauses when `until`
+// cycles have passed since the machine started. A step that began before then is finished. Call it
+// again to continue.
 pub fn Machine.run(edit self, until: Cycle = no_limit) -> Stop {
   // It stops as the definition does, with the same registers, memory, cycles and interrupts.
   spec start = (old self).processor()
@@ -173,7 +175,12 @@ pub fn Machine.run(edit self, until: Cycle = no_limit) -> Stop {
       @enter_handler()
       prove @processor() == before.interrupt()
     } else {
-      has_halted = @step(min(due, until)) catch fault { return :faulted(fault) }
+      has_halted = @step(min(due, until)) catch fault {
+        if not @can_handle(fault) { return :faulted(fault) }
+        @enter_fault_handler(fault)
+        continue
+      }
+
       if has_halted { return :halted }
       proof steps_are_part_of_run(before, @state(), min(due, until), until)
     }
@@ -188,6 +195,32 @@ inline fn Machine.enter_handler(edit self) {
   @cpu.interrupts_enabled = false
   @spend(interrupt_cycles)
   @interrupts_taken += 1
+}
+
+// A fault that's only due to the host's protection is the host's to mend.
+fn Machine.can_handle(self, fault: Fault) -> Bool {
+  if @cpu.fault.handler == 0 or @cpu.fault.is_handling { return false }
+  match fault {
+    :protected(use, address) => not @memory.guard_at(address).allows(use)
+    :misaligned(_) | :illegal_instruction => true
+  }
+}
+
+fn Machine.enter_fault_handler(edit self, fault: Fault) {
+  (@cpu.fault.cause, @cpu.fault.address) = match fault {
+    :protected(:fetch, address) => (1, address)
+    :protected(:read, address) => (2, address)
+    :protected(:write, address) => (3, address)
+    :misaligned(address) => (4, address)
+    :illegal_instruction => (5, @cpu.pc)
+  }
+
+  @cpu.fault.pc = @cpu.pc
+  @cpu.fault.interrupts_were_enabled = @cpu.interrupts_enabled
+  @cpu.fault.is_handling = true
+  @cpu.pc = @cpu.fault.handler
+  @cpu.interrupts_enabled = false
+  @spend(fault_cycles)
 }
 
 // Runs the instruction at pc, or those steps of a block that begin before the deadline. Returns

@@ -29,11 +29,35 @@ pub fn Model.run(edit self, until: Int) -> Stop {
       continue
     }
 
-    has_halted = @step() catch fault { return :faulted(fault) }
+    has_halted = @step() catch fault {
+      if not @enter_fault_handler(fault) { return :faulted(fault) }
+      continue
+    }
+
     if has_halted { return :halted }
   }
 
   :paused
+}
+
+// Returns false if the fault stops the run instead.
+fn Model.enter_fault_handler(edit self, fault: Fault) -> Bool {
+  if @fault.handler == 0 or @fault.is_handling { return false }
+  match fault {
+    :protected(use, at) => {
+      if at < @bytes.size and not refuses(@guards[at / 4096], use) { return false }
+      @fault.cause = if use == :fetch { 1 } else if use == :read { 2 } else { 3 }
+      @fault.address = at
+    }
+    :misaligned(at) => (@fault.cause, @fault.address) = (4, at)
+    :illegal_instruction => (@fault.cause, @fault.address) = (5, @pc)
+  }
+
+  (@fault.pc, @pc) = (@pc, @fault.handler)
+  (@fault.interrupts_were_enabled, @interrupts_enabled) = (@interrupts_enabled, false)
+  @fault.is_handling = true
+  @cycles += 4
+  true
 }
 
 fn Model.step(edit self) -> Bool fails Fault {
