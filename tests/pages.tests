@@ -44,7 +44,47 @@ fn add_load_or_store(edit code: List<Instruction>, edit rng: Rng) {
   )
 }
 
-fn random_pair(edit rng: Rng) -> Pair {
+// Mostly a guard, and sometimes an instruction that upsets the handling of faults.
+fn add_guard_or_upset(edit code: List<Instruction>, edit rng: Rng) {
+  address = random_address(edit rng)
+  if rng.below(8) > 0 {
+    // The handlers are in the first page, which is seldom shut so that they can run.
+    lowest = if address < page and rng.below(10) > 0 { 1 } else { 0 }
+    code.extend([
+      :set(:r6, u32.wrap(address)),
+      :set(:r7, u32(lowest + rng.below(3))),
+      :guard(:r6, :r7),
+    ])
+    return
+  }
+
+  match rng.below(4) {
+    0 => code.push(:load(:word, :r4, :r0, i32(address)))
+    1 => code.extend([:set(:r6, u32([0, 24, 24, 28][rng.below(4)])), :on_fault(:r6)])
+    2 => code.extend([:call(:r6, 2), :jump(3), :swap_fault(:r6), :retry])
+    else => code.push(if rng.below(2) == 0 { :enable_interrupts } else { :disable_interrupts })
+  }
+}
+
+// It opens the page, or skips an instruction that's misaligned, illegal or past the end.
+fn fault_handler(memory_size: Int, allows_interrupts: Bool) -> List<Instruction> {
+  [
+    if allows_interrupts { :enable_interrupts } else { :disable_interrupts },
+    :fault_info(:r10, :r11),
+    :set(:r12, u32(memory_size)),
+    :branch(:not_below, :r11, :r12, 5),
+    :set(:r12, 4),
+    :branch(:not_below, :r10, :r12, 3),
+    :guard(:r11, :r12),
+    :retry,
+    :swap_fault(:r12),
+    :add_constant(:r12, :r12, 8),
+    :swap_fault(:r12),
+    :retry,
+  ]
+}
+
+fn random_pair(edit rng: Rng, uses_guards: Bool) -> Pair {
   size = page_count * page + [0, 0, 1, 100][rng.below(4)]
 
   // Data that's mostly one value lets a compare or a search go a long way.
@@ -53,7 +93,9 @@ fn random_pair(edit rng: Rng) -> Pair {
   for _ in 0..size / spacing { image[rng.below(size)] = u8(rng.below(256)) }
 
   var code: List<Instruction> = [:enable_interrupts]
+  if uses_guards { code.extend([:set(:r6, 24), :on_fault(:r6)]) }
   for _ in 0..24 {
+    if uses_guards { add_guard_or_upset(edit code, edit rng) }
     if rng.below(4) == 0 {
       add_load_or_store(edit code, edit rng)
     } else {
@@ -67,6 +109,10 @@ fn random_pair(edit rng: Rng) -> Pair {
   start = [128, 480][rng.below(2)]
   image[..24].copy_from(assemble([:jump(i32(start)), :compute(:add, :r5, :r5, :r3), :resume]))
   image[8 * start..8 * (start + code.size)].copy_from(assemble(code))
+  if uses_guards {
+    handler = assemble(fault_handler(size, allows_interrupts: rng.below(2) == 0))
+    image[24..24 + handler.size].copy_from(handler)
+  }
 
   var pair = Pair.new(image)
   for _ in 0..rng.below(4) {
@@ -84,7 +130,7 @@ fn random_pair(edit rng: Rng) -> Pair {
 test "random programs run across pages as they do on the model" (seed: u64) {
   var rng = random.new(seed)
   disturbances = each(0, 1)
-  var pair = random_pair(edit rng)
+  var pair = random_pair(edit rng, uses_guards: false)
   size = pair.model.bytes.size
   for _ in 0..40 {
     slice = rng.below([200, 3000, 20_000][rng.below(3)])
@@ -102,5 +148,37 @@ test "random programs run across pages as they do on the model" (seed: u64) {
     }
 
     for _ in 0..disturbances { pair.disturb(edit rng) }
+  }
+}
+
+test "random programs guard pages and handle faults as they do on the model" (seed: u64) {
+  var rng = random.new(seed), pair = random_pair(edit rng, uses_guards: true)
+  size = pair.model.bytes.size
+  for _ in 0..40 {
+    // Handling takes only a few cycles, so half of the pauses and interrupts are aimed at it.
+    slice = rng.below([200, 3000][rng.below(2)])
+    until = if rng.below(2) == 0 {
+      pair.next_handling(slice) + rng.below(12)
+    } else {
+      pair.model.cycles + slice
+    }
+
+    for _ in 0..rng.below(3) { pair.interrupt_at(max(until - rng.below(16), 0)) }
+    match pair.run(until) {
+      :paused => {}
+      :faulted(:protected(_, address)) if address < size => {
+        pair.protect(address, min(page, size - Int(address)), :read_write)
+        pair.set_guard(address, :read_write)
+      }
+      :faulted(_) => pair.skip_instruction()
+      :halted => return
+    }
+
+    match rng.below(6) {
+      0 | 1 => pair.save_and_restore(edit rng)
+      2 => pair.set_guard(rng.below(size), Access.all[rng.below(3)])
+      3 => pair.disturb(edit rng)
+      else => {}
+    }
   }
 }

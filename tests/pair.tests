@@ -73,6 +73,16 @@ pub fn Pair.disturb(edit self, edit rng: Rng) {
   }
 }
 
+// Looks ahead by up to some cycles, for a time at which a fault is being handled.
+pub fn Pair.next_handling(self, limit: Int) -> Int {
+  var ahead = copy @machine
+  while ahead.cycles < @machine.cycles + limit and not ahead.cpu.fault.is_handling {
+    if ahead.run(ahead.cycles + 8) != :paused { break }
+  }
+
+  ahead.cycles
+}
+
 pub fn Pair.run(edit self, until: Int) -> Stop {
   stop = @machine.run(until)
   expect stop == @model.run(until)

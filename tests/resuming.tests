@@ -137,3 +137,41 @@ test "a handler can switch between two tasks that are in the same instruction" {
   expect machine.memory.bytes()[200..240] == "ab".repeat(20).bytes
   expect machine.memory.bytes()[300..339] == "xyz".repeat(13).bytes
 }
+
+// It borrows two of the block's registers. A cause of 2 or 3 is also the code for read-write.
+const pager: List<Instruction> = [
+  :store(:word, :r1, :r0, 200),
+  :store(:word, :r3, :r0, 204),
+  :fault_info(:r3, :r1),
+  :guard(:r1, :r3),
+  :load(:word, :r1, :r0, 200),
+  :load(:word, :r3, :r0, 204),
+  :retry,
+]
+
+// Entering the handler, two stores, the fault's info, the guard, two loads and the retry.
+const pager_cycles = 4 + 4 + 1 + 1 + 4 + 1
+
+test "paging changes nothing but the time, in or out of an interrupt handler" {
+  (operation, direction) = (each(Operation.all), each(Direction.all))
+  block = Instruction.block(Block { operation, direction, pointer: :r1, operand: :r2, count: :r3 })
+  var open = Machine.new(assemble([:halt, block, :resume, block, :halt]) + assemble(pager), 16_384)
+  period = if operation == :compare { 3 } else { 23 }
+  open.memory.write(4096, List.filled_by(8192, i => u8(i % period)))
+
+  // The block crosses from one page to the next, halfway through.
+  pointer = if direction == :forward { 8192 - 50 } else { 8192 + 50 }
+  open.cpu.registers[1..4].copy_from([u32(pointer), u32(pointer + each(-3, 3)), 100])
+  open.cpu.fault.handler = 40
+  open.cpu.interrupts_enabled = true
+  times = each(0, 2)
+  open.cpu.pc = if times == 0 { 24 } else { 32 }
+  for _ in 0..times { open.interrupt_at(0) }
+
+  var paged = copy open
+  for page in [u32(4096), 8192] { paged.memory.set_guard(page, :no_access) }
+  expect open.run() == :halted and open.cpu.get(:r3) == 0
+  expect paged.run() == :halted and paged.cycles == open.cycles + 2 * pager_cycles
+  expect paged.interrupts_taken == times
+  expect_same_work(paged, open)
+}
