@@ -1,5 +1,5 @@
 # blockcore
-An emulator, as a Stet package, for an invented 32-bit processor whose block instructions move, pad, compare, search and translate bytes in either direction. One can stop partway, for an interrupt or at protected memory, and continue from three ordinary registers. The state and cycles are those of handling one byte at a time, though the work is done with bulk slice operations.
+An emulator, as a Stet package, for an invented 32-bit processor whose block instructions move, pad, compare, search and translate bytes in either direction. One can stop partway, for an interrupt or at protected memory, and continue from three ordinary registers. A program can guard its pages and handle its own faults. The state and cycles are those of handling one byte at a time, though the work is done with bulk slice operations.
 
 Add it to a program with `stet add PATH/TO/THIS/FOLDER local/blockcore`, and then:
 
@@ -37,14 +37,17 @@ For more control, make a `Machine`. demo/main.stet uses one to follow a megabyte
 | `Machine.restore(cpu, memory, cycles, interrupts_taken, waiting_times)` | Makes a machine that goes on from where another stopped. |
 | `interrupt_at(time)` | Schedules an interrupt, in cycles since the machine started. |
 | `waiting_times()` | Lists the times of the interrupts that haven't been taken, earliest first, with any that are repeated or overdue. |
-| `run(until)` | Returns `:halted`, `:faulted(fault)`, or `:paused` once that cycle is reached. Call it again to go on. Without `until`, a program that loops forever never returns. |
+| `run(until)` | Returns `:halted`, `:faulted(fault)` for a fault that the program can't handle, or `:paused` once that cycle is reached. Call it again to go on. Without `until`, a program that loops forever never returns. |
 | `cpu`, `cycles`, `interrupts_taken` | The state. You can edit `cpu` between runs, and a copy of a Machine is a snapshot. |
-| `memory.protect(address, size, access)` | Makes any range of bytes `:no_access`, `:read_only` or `:read_write`. |
-| `memory.region_at(address)` | Returns the `start`, `end` and `access` of the longest range of one access that an address is in. |
-| `memory.write(address, data)`, `memory.bytes()` | Write, read or edit memory, whatever its protection. |
+| `cpu.fault` | The fault `handler`'s address, the fault `pc`, the `cause`, the fault `address`, the saved flag `interrupts_were_enabled`, and `is_handling`. |
+| `memory.protect(address, size, access)` | Makes any range of bytes `:no_access`, `:read_only` or `:read_write`. That's the host's protection, which no program can change. |
+| `memory.region_at(address)` | Returns the `start`, `end` and `access` of the longest range of one protection that an address is in, whatever the guards. |
+| `memory.set_guard(address, access)`, `memory.guard_at(address)` | Set or read the guard of the page that an address is in. Past the memory's end, setting fails and reading gives `:no_access`. |
+| `memory.first_refused(address, size, use)` | Returns the first of some bytes that the protection or a guard refuses, if there is one. |
+| `memory.write(address, data)`, `memory.bytes()` | Write, read or edit memory, whatever its protection and guards. |
 
 ## Saving and restoring
-A machine has five parts: its cpu, its memory with the protection, its cycle count, its count of interrupts taken, and its waiting times. You can read them wherever it stopped, and `Machine.restore` puts them together again, with the times in any order. That takes no cycles and no interrupt. Interrupt times and `until` still count from the original machine's start.
+A machine has five parts: its cpu with the fault state, its memory with the protection and the guards, its cycle count, its count of interrupts taken, and its waiting times. You can read them wherever it stopped, and `Machine.restore` puts them together again, with the times in any order. That takes no cycles and no interrupt. Interrupt times and `until` still count from the original machine's start. A `Cpu` that's made without `fault` has no handler, and a new `Memory` has every page open.
 
 The file's format is up to you. This example, which is also demo/saving.stet, goes as far as plain numbers and bytes and back:
 
@@ -147,7 +150,7 @@ A save may be damaged, so `Machine.restore` takes any numbers, and fails with a 
 | `:bad_waiting_time(time)` | A waiting time is negative. |
 
 ## The processor
-It has registers r0 to r15, `pc`, `resume_pc`, and a flag that enables interrupts. All start at 0, so interrupts start disabled. Arithmetic and addresses wrap at 2^32, comparisons are unsigned, and words are stored lowest byte first.
+It has registers r0 to r15, `pc`, `resume_pc`, a flag that enables interrupts, and the six parts of `cpu.fault`. All start at 0, so interrupts start disabled. Arithmetic and addresses wrap at 2^32, comparisons are unsigned, and words are stored lowest byte first.
 
 An instruction is 8 bytes: an opcode, register numbers a, b and c, and a 32-bit constant k. It's illegal if the opcode is unknown or any of a, b and c is above 15. Otherwise unused fields are ignored. A jump's k is signed, and counts instructions from the jump itself.
 
@@ -157,8 +160,13 @@ An instruction is 8 bytes: an opcode, register numbers a, b and c, and a 32-bit 
 | 02, 03 | `:enable_interrupts`, `:disable_interrupts` | Sets or clears the flag | 1 |
 | 04 | `:resume` | Jumps to `resume_pc`, and enables interrupts | 1 |
 | 05 | `:swap_resume(a)` | Swaps a with `resume_pc`, to switch tasks | 1 |
+| 06 | `:on_fault(a)` | Makes the address in a the fault handler. 0 means none | 1 |
+| 07 | `:retry` | Jumps to the fault pc, sets the interrupt flag to the saved one, and ends handling | 1 |
 | 08 | `:set(a, k)` | a = k | 1 |
 | 09 | `:add_constant(a, b, k)` | a = b + k | 1 |
+| 0A | `:fault_info(a, b)` | Puts the cause in a, and then the fault address in b | 1 |
+| 0B | `:swap_fault(a)` | Swaps a with the fault pc | 1 |
+| 0C | `:guard(a, b)` | Guards the page that holds the address in a, from the next fetch on. In b, 0 is no access, 1 read-only, and anything else read-write. An address past the memory's end faults as a write there | 1 |
 | 10 to 16 | `:compute(operator, a, b, c)` | a = b `:add`, `:subtract`, `:bit_and`, `:bit_or`, `:bit_xor`, `:shift_left` or `:shift_right` c. A shift uses c's lowest 5 bits | 1 |
 | 20, 21 | `:load(width, a, b, k)` | Reads a from the `:byte` or `:word` at b + k | 2 |
 | 22, 23 | `:store(width, a, b, k)` | Writes a there | 2 |
@@ -185,8 +193,66 @@ Before each step, if interrupts are enabled and one's time has come, the process
 
 A step that faults changes nothing and takes no cycles, so you can mend the cause and run again. The fault is `:illegal_instruction`, `:misaligned(address)` for a word or an instruction that isn't at a multiple of its size, or `:protected(use, address)` with the first byte that couldn't be fetched, read or written. Addresses past the end of the memory are protected.
 
+### Guards and fault handlers
+Each 4096-byte page, including a short last one, has a guard, which starts as `:read_write`. A program may use a byte only if both the guard and the host's protection allow it. Setting either leaves the other alone.
+
+A fault stops the run if there's no fault handler, if one is already being handled, or if the byte that it names is in the memory and only the host's protection refuses it. Any other fault enters the handler, in one step of 4 cycles. That saves pc as the fault pc, saves the interrupt flag, disables interrupts, notes the cause and the fault address, begins handling, and jumps. The causes are 1 fetch, 2 read, 3 write, 4 misaligned and 5 illegal. The address is the one that the host would be told, or pc for an illegal instruction.
+
+The registers, the memory and `resume_pc` stay as they were, so an interrupt handler can fault too. An interrupt that's due still comes first. Handling lasts until `:retry`, even if the handler enables interrupts. Every instruction works in or out of a handler.
+
+### A pager
+This one, which is also demo/pager.stet, clears each page when it's first used. The move faults five times, and goes on each time from where it was.
+
+```stet
+import local/blockcore { Instruction, Machine, assemble, move, pad }
+
+// It keeps to r10 and up, so it has no registers to put back.
+const pager: List<Instruction> = [
+  :fault_info(:r10, :r11),
+  :set(:r12, 4),
+  :branch(:not_below, :r10, :r12, 10),  // Give up on a misaligned or illegal instruction,
+  :set(:r12, 65_536),
+  :branch(:not_below, :r11, :r12, 8),  // or on a pointer past the end of the memory.
+  :set(:r12, 0xffff_f000),
+  :compute(:bit_and, :r11, :r11, :r12),
+  :set(:r12, 4096),
+  :guard(:r11, :r12),                      // Open the page, since anything above 1 is read-write,
+  pad(to: :r11, value: :r0, count: :r12),  // clear it,
+  :add_constant(:r15, :r15, 1),            // and count it.
+  :retry,
+  :halt,
+]
+
+const task: List<Instruction> = [
+  :set(:r1, 8),
+  :on_fault(:r1),
+  :set(:r1, 61_440),
+  :guard(:r1, :r0),  // Shut every page but the first.
+  :add_constant(:r1, :r1, -4096),
+  :branch(:not_equal, :r1, :r0, -2),
+  :set(:r1, 30_000),
+  :set(:r2, 8000),
+  :set(:r3, 5000),
+  move(to: :r1, from: :r2, count: :r3),
+  :halt,
+]
+
+fn main() {
+  program = assemble([:jump(i32(1 + pager.size))]) + assemble(pager) + assemble(task)
+  var machine = Machine.new(program, 65_536)
+  machine.memory.bytes()[4096..].fill(0xff)  // What an earlier program left behind.
+  stop = machine.run()
+
+  // Prints "halted after paging in 5 pages, with 20480 bytes cleared".
+  cleared = machine.memory.bytes()[4096..].count(byte => byte == 0)
+  Console.print(
+    "{stop} after paging in {machine.cpu.get(:r15)} pages, with {cleared} bytes cleared"
+  )
+}
+```
+
 ## Speed
-Nearly everything runs in one tight loop (sprint.stet), which handles blocks in rows of 64 bytes (rows.stet). It leaves the awkward steps to a general one (machine.stet, blocks.stet and bulk.stet): those that might fault, and blocks that reach an end of the memory, their own table or their own instruction.
+Nearly everything runs in one tight loop (sprint.stet), which handles blocks in rows of 64 bytes (rows.stet). It leaves the awkward steps to a general one (machine.stet, blocks.stet and bulk.stet): those that might fault, the five instructions for guards and faults, and blocks that reach an end of the memory, their own table or their own instruction.
 
 These times are from one core of a shared Xeon with AVX-512, and vary by half from run to run. bench/records.stet is a whole emulator's load, with 8 million text records, 40,000 long blocks, 25 million interrupts and 8,000 faults. It takes 2 s, or about 5 s without AVX-512. The rest are from bench/main.stet, for 1 MiB.
 
@@ -199,7 +265,7 @@ These times are from one core of a shared Xeon with AVX-512, and vary by half fr
 | Moves of 16 bytes each | 0.7 ms, or three times that if their 4 KiB pages have protected bytes |
 | A copy loop of ordinary instructions | 5 ms |
 
-A call of `run` costs 20 to 30 ns. Protecting a page or less takes about a microsecond, even among a million ranges and in any order. Besides the memory and the waiting interrupts, a machine keeps one byte for each 4 KiB page, and about 32 to 64 bytes for each range of one access.
+A call of `run` costs 20 to 30 ns. Protecting a page or less takes about a microsecond, even among a million ranges and in any order. Besides the memory and the waiting interrupts, a machine keeps one byte for each 4 KiB page, another for each up to the last that's been guarded, and about 32 to 64 bytes for each range of one protection. A program pages in 1 GiB, with 262,143 faults, in under a second (bench/paging.stet).
 
 ## What's proved
 definition.stet gives the processor above one step and one byte at a time. **Every run ends just as that definition's does,** with the same halt, pause or fault, and the same registers, memory, cycles and interrupts taken and waiting. That's for any program, protection, interrupt times and limit, whatever the host did between runs, in both the tight loop and the general step. So:

@@ -1,6 +1,12 @@
 #!/bin/sh
-# Checks that README.md's example of saving is demo/saving.stet, which the tests run.
+# Checks that README.md's examples of saving and paging are those in demo/, which the tests run.
 set -e
-sed -n '/^## Saving and restoring/,/^```$/p' README.md |
-  sed '1,/^```stet$/d; $d; s|^import local/|import |' |
-  diff - demo/saving.stet
+
+check() {
+  sed -n "/^$1/,"'/^```$/p' README.md |
+    sed '1,/^```stet$/d; $d; s|^import local/|import |' |
+    diff - "$2"
+}
+
+check '## Saving and restoring' demo/saving.stet
+check '### A pager' demo/pager.stet
