@@ -268,39 +268,41 @@ These times are from one core of a shared Xeon with AVX-512, and vary by half fr
 A call of `run` costs 20 to 30 ns. Protecting a page or less takes about a microsecond, even among a million ranges and in any order. Besides the memory and the waiting interrupts, a machine keeps one byte for each 4 KiB page, another for each up to the last that's been guarded, and about 32 to 64 bytes for each range of one protection. A program pages in 1 GiB, with 262,143 faults, in under a second (bench/paging.stet).
 
 ## What's proved
-definition.stet gives the processor above one step and one byte at a time. **Every run ends just as that definition's does,** with the same halt, pause or fault, and the same registers, memory, cycles and interrupts taken and waiting. That's for any program, protection, interrupt times and limit, whatever the host did between runs, in both the tight loop and the general step. So:
+definition.stet gives the processor above one step and one byte at a time. **Every run ends just as that definition's does,** with the same halt, pause or fault, and the same registers, fault state, memory, guards, cycles and interrupts taken and waiting. That's for any program, protection, guards, interrupt times and limit, whatever the host did between runs, in both the tight loop and the general step. So:
 - A move gives the bytes of the byte-by-byte order, in either direction and at every overlap. A translate gives each byte its entry, and a compare or a search ends at the nearest byte that it's looking for. That includes a block that overwrites its own table or instruction.
-- A fault names the first byte that's refused, and leaves the pointers, the count and the memory as the steps before it did.
+- A fault names the first byte that's refused, and leaves the pointers, the count and the memory as the steps before it did. It enters the handler or stops the run as is said above.
 - An interrupt is taken before the first step that would begin at or after its time with interrupts enabled, in whatever order the times were given.
 - The instruction that runs is the one that its bytes decode to, and each that `assemble` writes decodes to itself. The illegal ones are just those that are named above.
 
 The emulator would share a mistake in the definition, so these are proved too, mostly in laws.stet:
-- A run never changes a byte that isn't `:read_write`, and nothing that it does depends on the value of one that's `:no_access`.
-- A `:protected` fault never names a byte that's allowed for that use.
-- Every interrupt is either counted as taken or still waiting, and none is taken early.
-- Pausing a run at any cycle and continuing it changes nothing.
+- A run never changes the host's protection, or a byte whose protection isn't `:read_write`. Nothing that it does depends on the value of a byte whose protection is `:no_access`.
+- No step changes a byte whose guard isn't `:read_write` at the time, or depends on one whose guard is `:no_access`. Only a `:guard` of a page changes its guard.
+- A `:protected` fault that stops a run never names a byte that's allowed for that use.
+- Every interrupt is either counted as taken or still waiting, and none is taken early, however many faults are handled.
+- Pausing a run at any cycle, even in a fault handler, and continuing it changes nothing.
 - If a handler puts back the registers, the memory and `resume_pc`, a block resumes with the very step that was held up.
+- If a fault handler puts back the registers, `resume_pc` and the fault state, and retries, a block takes the very step that it would have with the guards and the memory as the handler left them. That holds inside an interrupt handler too.
 - A block's pointers move by just as many bytes as its count goes down, and no other register changes.
 
 Of saving and restoring:
 - `waiting_times` gives each interrupt that's waiting, as often as it's waiting, earliest first.
 - `Machine.restore` never panics, whatever the numbers. It refuses just what's in the table of errors, and names the first part that's wrong. Otherwise the machine has just the parts that were given, so no waiting interrupt is lost, repeated or moved. All that's proved of a run holds for it too.
 - Up to cycle 2^62, any machine's parts are accepted, with the times in any order. The restored machine then runs just as the original does.
-- A memory that's built from another's `bytes` and `region_at`, by `write` and `protect`, has the same bytes and protection.
+- A memory that's built from another's `bytes`, `region_at` and `guard_at`, by `write`, `protect` and `set_guard`, has the same bytes, protection and guards.
 
 And around a run:
 - `move`, `pad`, `compare`, `search` and `translate` give the opcodes and fields in the table above.
-- `protect` gives just its own bytes their access, and `write` changes just its own. Each fails only if it goes past the end, and then changes nothing. The regions and the pages always match the calls of `protect`.
-- `memory.first_refused` finds the nearest byte that a program can't use, even where the addresses wrap.
+- `protect` gives just its own bytes their protection, `set_guard` gives just its own page its guard, and `write` changes just its own bytes. Each fails only if it goes past the end, and then changes nothing. The regions always match the calls of `protect`, whatever the guards.
+- `memory.first_refused` finds the nearest byte that the protection or a guard refuses, even where the addresses wrap.
 - A run always ends, though without `until` that may take 2^63 cycles. It never pauses early, and never takes the cycle count more than 3 past its limit.
 - No program can make the emulator index out of range or overflow. The counts of cycles and interrupts are the exceptions: they're checked as it runs, and panic at 2^63. A caller that passes an argument outside its type, or one register twice to `move` and the like, is stopped by a check too.
 
 The proofs are about calls that return, so they say nothing of one that panics in those ways or runs out of memory. They take Stet's compiler and standard library to be right.
 
 ## What's only tested
-- That the definition, and the opcodes and fields that `decode` gives it, are what this page says. Worked examples check the emulator, and so does a separate model that reads the bytes for itself (tests/model.tests). Random programs are compared with that, under a host that interrupts, pauses, adds and removes protection, and edits the memory and the registers. So are instructions with a protected byte at each edge of what they use.
-- That a whole block's result survives a handler that saves registers in memory, or one that switches tasks.
+- That the definition, and the opcodes and fields that `decode` gives it, are what this page says. Worked examples check the emulator, and so does a separate model that reads the bytes for itself (tests/model.tests). Random programs are compared with that, under a host that interrupts, pauses, adds and removes protection, and edits the memory and the registers. So are programs that guard pages and handle their faults, and instructions with a protected or guarded byte at each edge of what they use.
+- That a whole block's result survives a handler that saves registers in memory, one that switches tasks, or a pager.
 - That the example of saving carries every part through plain numbers and back. Random programs are also restored that way before each run, and compared with the model.
 - That the tight loop does the usual work itself (machine.tests). Nothing is proved about speed.
 
-test/largest.sh runs each block instruction around a full 4 GiB memory, test/protection.sh checks that `protect` stays quick with a million ranges, test/saving.sh reads and restores a million waiting interrupts, and test/records.sh checks the final state of bench/records.stet, with and without AVX-512.
+test/largest.sh runs each block instruction around a full 4 GiB memory, test/protection.sh checks that `protect` stays quick with a million ranges, test/paging.sh pages in 1 GiB and 4 GiB, test/saving.sh reads and restores a million waiting interrupts, and test/records.sh checks the final state of bench/records.stet, with and without AVX-512.

@@ -2,10 +2,11 @@
 // what a user relies on without going by that file's rules.
 
 import ./definition { Processor, State }
+import ./fault { Fault }
 import ./instructions { Block }
-import ./memory { is_allowed }
+import ./memory { Access, is_allowed }
 
-// A run changes no protection, and no byte that's protected against writing.
+// A run never changes the host's protection, or a byte that this protects against writing.
 pub proof fn protected_bytes_are_kept(start: Processor, until: Int) {
   decreases max(until - start.state.cycles, 0)
   claim keeps_protected_bytes(start.state, start.run(until).processor.state)
@@ -14,31 +15,47 @@ pub proof fn protected_bytes_are_kept(start: Processor, until: Int) {
   if start.is_interrupt_due() {
     protected_bytes_are_kept(start.interrupt(), until)
   } else {
-    if start.state.step() returns state {
-      prove keeps_protected_bytes(start.state, state)
+    if start.state.step_or_handle() returns state {
+      step_obeys_guards(start.state, state)
       protected_bytes_are_kept(Processor { ..start, state }, until)
     }
   }
 }
 
 pub spec fn keeps_protected_bytes(before: State, after: State) -> Bool {
-  after.accesses() == before.accesses() and every at, access in before.accesses() {
+  after.protection == before.protection and every at, access in before.protection {
     access == :read_write or after.bytes[at] == before.bytes[at]
   }
 }
 
-// A byte only faults if it's past the end of the memory, or protected against that very use.
+// A program can open its own guards, so this is about one step. That only changes a byte if both
+// the protection and the guard allow it, and only changes a guard if it's a `:guard` of that page.
+pub proof fn step_obeys_guards(start: State, next: State) {
+  require start.step_or_handle() returns end and end == next
+  claim every at, access in start.protection {
+    next.bytes[at] == start.bytes[at]
+      or (access == :read_write and start.guards[at / 4096] == :read_write)
+  }
+
+  claim every page, guard in start.guards {
+    next.guards[page] == guard
+      or (start.fetch() returns :guard(a, _) and start.get(a) / 4096 == page)
+  }
+}
+
+// A byte only faults if it's past the end of the memory, or is protected or guarded against that
+// very use.
 pub proof fn allowed_bytes_never_fault(start: Processor, until: Int) {
   decreases max(until - start.state.cycles, 0)
   claim if start.run(until).stop is :faulted(:protected(use, address)) {
-    not is_allowed(start.state.accesses(), address, use)
+    not is_allowed(start.run(until).processor.state.accesses(), address, use)
   }
 
   if start.state.cycles >= until { return }
   if start.is_interrupt_due() {
     allowed_bytes_never_fault(start.interrupt(), until)
   } else {
-    if start.state.step() returns state {
+    if start.state.step_or_handle() returns state {
       allowed_bytes_never_fault(Processor { ..start, state }, until)
     }
   }
@@ -53,7 +70,7 @@ pub proof fn no_interrupt_is_lost(start: Processor, until: Int) {
   if start.is_interrupt_due() {
     no_interrupt_is_lost(start.interrupt(), until)
   } else {
-    if start.state.step() returns state {
+    if start.state.step_or_handle() returns state {
       no_interrupt_is_lost(Processor { ..start, state }, until)
     }
   }
@@ -77,13 +94,13 @@ pub proof fn pause_is_harmless(start: Processor, pause: Int, until: Int) {
   if start.is_interrupt_due() {
     pause_is_harmless(start.interrupt(), pause, until)
   } else {
-    if start.state.step() returns state {
+    if start.state.step_or_handle() returns state {
       pause_is_harmless(Processor { ..start, state }, pause, until)
     }
   }
 }
 
-// Nothing that a run does depends on a byte that it may not read.
+// Nothing that a run does depends on a byte that the host doesn't let it read.
 pub proof fn hidden_bytes_never_show(a: Processor, b: Processor, until: Int) {
   require look_alike(a, b)
   decreases max(until - a.state.cycles, 0)
@@ -94,8 +111,8 @@ pub proof fn hidden_bytes_never_show(a: Processor, b: Processor, until: Int) {
   if a.is_interrupt_due() {
     hidden_bytes_never_show(a.interrupt(), b.interrupt(), until)
   } else {
-    step_ignores_hidden_bytes(a.state, b.state)
-    if a.state.step() returns next_a and b.state.step() returns next_b {
+    step_ignores_hidden_bytes(a.state, b.state, a.state.protection)
+    if a.state.step_or_handle() returns next_a and b.state.step_or_handle() returns next_b {
       hidden_bytes_never_show(
         Processor { ..a, state: next_a },
         Processor { ..b, state: next_b },
@@ -105,21 +122,30 @@ pub proof fn hidden_bytes_never_show(a: Processor, b: Processor, until: Int) {
   }
 }
 
-// They only differ in bytes that have no access.
+// They only differ in bytes to which the host gives no access.
 pub spec fn look_alike(a: Processor, b: Processor) -> Bool {
-  b == Processor { ..a, state: b.state } and states_look_alike(a.state, b.state)
+  b == Processor { ..a, state: b.state } and states_look_alike(a.state, b.state, a.state.protection)
 }
 
-spec fn states_look_alike(a: State, b: State) -> Bool {
+// They only differ in bytes that have no access in this list.
+spec fn states_look_alike(a: State, b: State, accesses: [Access]) -> Bool {
   b.bytes.size == a.bytes.size
+    and accesses.size == a.bytes.size
     and b == State { ..a, bytes: b.bytes }
-    and every at, access in a.accesses() { access == :no_access or a.bytes[at] == b.bytes[at] }
+    and every at, access in accesses { access == :no_access or a.bytes[at] == b.bytes[at] }
 }
 
-proof fn step_ignores_hidden_bytes(a: State, b: State) {
-  require states_look_alike(a, b)
+// No step depends on any bytes that the protection or a guard hides as it begins.
+proof fn step_ignores_hidden_bytes(a: State, b: State, accesses: [Access]) {
+  require states_look_alike(a, b, accesses)
+  require every at, access in accesses {
+    access != :no_access or a.protection[at] == :no_access or a.guards[at / 4096] == :no_access
+  }
+
   claim if a.step() fails stop { b.step() fails stop }
-  claim if a.step() returns next { b.step() returns other and states_look_alike(next, other) }
+  claim if a.step() returns next {
+    b.step() returns other and states_look_alike(next, other, accesses)
+  }
 
   prove (if a.fetch() fails fault { b.fetch() fails fault })
     and (if a.fetch() returns instruction { b.fetch() returns other and other == instruction })
@@ -127,7 +153,7 @@ proof fn step_ignores_hidden_bytes(a: State, b: State) {
   if a.fetch() returns instruction {
     prove if a.execute(instruction) fails fault { b.execute(instruction) fails fault }
     prove if a.execute(instruction) returns next {
-      b.execute(instruction) returns other and states_look_alike(next, other)
+      b.execute(instruction) returns other and states_look_alike(next, other, accesses)
     }
   }
 }
@@ -149,4 +175,37 @@ pub proof fn block_resumes_in_place(start: Processor, handled: State, block: Blo
   }
 
   unfold resumed.fetch()
+}
+
+// If a fault handler puts back the registers and retries, a block takes the very step that it would
+// have if the guards and the memory had been as the handler left them. The interrupt flag and
+// resume_pc come back too, so that holds inside an interrupt handler.
+pub proof fn block_retries_in_place(start: State, fault: Fault, handled: State, block: Block) {
+  require start.step() fails :faulted(fault), start.step_or_handle() succeeds
+  require handled.bytes.size == start.bytes.size
+
+  spec entered = start.step_or_handle()
+  spec opened = State { ..start, guards: handled.guards, bytes: handled.bytes }
+  spec retried = handled.execute(:retry)
+
+  require handled == State {
+    ..entered,
+    guards: handled.guards,
+    bytes: handled.bytes,
+    pc: handled.pc,
+    cycles: handled.cycles,
+  }
+
+  require opened.fetch() returns instruction and instruction == :block(block)
+
+  // So the block's next fault can be handled too.
+  claim retried.fault.handler == start.fault.handler and not retried.fault.is_handling
+
+  claim if opened.step() fails stop { retried.step() fails stop }
+  claim if opened.step() returns next {
+    delay = retried.cycles - start.cycles
+    retried.step() == State { ..next, fault: retried.fault, cycles: next.cycles + delay }
+  }
+
+  unfold retried.fetch()
 }

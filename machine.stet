@@ -144,7 +144,7 @@ pub fn Machine.run(edit self, until: Cycle = no_limit) -> Stop {
   claim Ending { stop: result, processor: @processor() } == expected
   claim terminates
 
-  // It changes no protected byte, faults on no allowed one, and loses no interrupt.
+  // It changes no protection or protected byte, faults on no allowed one, and loses no interrupt.
   claim keeps_protected_bytes(start.state, @state()) by {
     laws.protected_bytes_are_kept(start, until)
   }
@@ -178,6 +178,9 @@ pub fn Machine.run(edit self, until: Cycle = no_limit) -> Stop {
       has_halted = @step(min(due, until)) catch fault {
         if not @can_handle(fault) { return :faulted(fault) }
         @enter_fault_handler(fault)
+        prove before.state.step_or_handle() returns entered
+          and @processor() == Processor { ..before, state: entered }
+        prove @processor().run(until) == expected by { unfold before.run(until) }
         continue
       }
 
@@ -199,6 +202,8 @@ inline fn Machine.enter_handler(edit self) {
 
 // A fault that's only due to the host's protection is the host's to mend.
 fn Machine.can_handle(self, fault: Fault) -> Bool {
+  claim result == not @state().goes_to_host(fault)
+
   if @cpu.fault.handler == 0 or @cpu.fault.is_handling { return false }
   match fault {
     :protected(use, address) => not @memory.guard_at(address).allows(use)
@@ -207,6 +212,8 @@ fn Machine.can_handle(self, fault: Fault) -> Bool {
 }
 
 fn Machine.enter_fault_handler(edit self, fault: Fault) {
+  claim @state() == (old self).state().enter_fault_handler(fault)
+
   (@cpu.fault.cause, @cpu.fault.address) = match fault {
     :protected(:fetch, address) => (1, address)
     :protected(:read, address) => (2, address)

@@ -10,7 +10,7 @@ pub spec fn leads_to(start: State, end: State, deadline: Int) -> Bool {
   decreases max(deadline - start.cycles, 0)
   claim if start == end { result }
   claim if result {
-    end.accesses() == start.accesses()
+    end.protection == start.protection
       and (start == end or start.cycles < end.cycles < deadline + 3)
   }
 
