@@ -206,6 +206,4 @@ pub proof fn block_retries_in_place(start: State, fault: Fault, handled: State, 
     delay = retried.cycles - start.cycles
     retried.step() == State { ..next, fault: retried.fault, cycles: next.cycles + delay }
   }
-
-  unfold retried.fetch()
 }

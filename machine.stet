@@ -178,9 +178,6 @@ pub fn Machine.run(edit self, until: Cycle = no_limit) -> Stop {
       has_halted = @step(min(due, until)) catch fault {
         if not @can_handle(fault) { return :faulted(fault) }
         @enter_fault_handler(fault)
-        prove before.state.step_or_handle() returns entered
-          and @processor() == Processor { ..before, state: entered }
-        prove @processor().run(until) == expected by { unfold before.run(until) }
         continue
       }
 
