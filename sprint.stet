@@ -200,7 +200,8 @@ inline fn Runner.run(
       else => fail Unusual {}
     }
 
-    prove is_next(now, @state(r, cpu, memory), @deadline)
+    // Without the split, this is only found by the prover's longer search.
+    prove is_next(now, @state(r, cpu, memory), @deadline) by { cases now.fetch() returns :block(_) }
   }
 }
 
