@@ -1,6 +1,6 @@
 import blockcore { Instruction, Machine, assemble, move, pad }
 
-// It keeps to r10 and up, so it has no registers to put back.
+// The task leaves it r10 and up, so it has no registers to put back. Both keep 0 in r0.
 const pager: List<Instruction> = [
   :fault_info(:r10, :r11),
   :set(:r12, 4),
