@@ -1,7 +1,7 @@
 # Notes
 
 ## Open questions about the spec
-None.
+- **What should happen when a sleep ends just before cycle 2^63?** The cycle count can't go past 2^63 - 1, and a program can now get there at once. Taking the interrupt "as usual" would then crash the emulator, so rule 7 wins. An instruction, an interrupt or an entry to the fault handler whose cycles don't fit is never begun. The count just goes on to the run's limit, where it pauses.
 
 ## Rules that must always hold
 1. Overlapping blocks give exactly what handling one byte at a time would, in either direction.
@@ -11,11 +11,13 @@ None.
 5. Cycles are exact: an interrupt is taken at the same byte and cycle as it would be without bulk operations, and none is lost.
 6. Pausing a run and continuing it changes nothing.
 7. No program bytes can crash the emulator, or keep it running past its cycle limit.
-8. A machine that's restored from another's parts goes on exactly as that one would, with the same stops, registers, memory, guards, fault handling, cycles and interrupts. A cycle count above 2^62 is refused.
+8. A machine that's restored from another's parts goes on exactly as that one would, with the same stops, registers, memory, guards, fault handling, sleep, cycles and interrupts. A cycle count above 2^62 is refused.
 9. Saving and restoring never loses, repeats or moves a waiting interrupt.
 10. No numbers in a damaged save can crash the restoring, and all that's promised of a run holds for a restored machine too.
 11. A block whose fault handler opens the page, puts back the registers and retries goes on without repeating or skipping a byte, even inside an interrupt handler.
 12. Handling faults loses no interrupt, and pausing or restoring anywhere in it changes nothing.
+13. A sleeping program runs nothing until an interrupt's time has come, and then wakes at once.
+14. Sleeping and waking change no register, byte or guard, and use up no interrupt.
 
 ## Other rules
 - An interrupt that's due on the cycle of a halt or a fault is taken first. Later ones stay in the queue.
@@ -28,3 +30,5 @@ None.
 - Whether a guard refuses a fault's byte goes by that fault's use. So a read that the host refuses stops the run, even in a page whose guard is read-only.
 - `:guard` uses no byte of its page, so it works whatever that page's guard and protection are.
 - The host may put any 32-bit number in the cause, and `:fault_info` gives it as it is. `:retry` leaves the cause, the fault address, the fault pc and the saved flag as they are.
+- A run that has reached its limit gives `:paused` and not `:asleep`, as it does before a halt. If it pauses on the very cycle of waking, the processor wakes as the next run begins.
+- The host can wake the processor, or put it to sleep, by editing `cpu.is_asleep`. No other edit wakes it, even of pc or of the `:wait` itself.
