@@ -7,6 +7,7 @@ pub data Cpu {
   resume_pc: u32 = 0,  // Where the latest interrupt came.
   interrupts_enabled: Bool = false,
   fault: FaultState = FaultState {},
+  is_asleep: Bool = false,  // If so, pc is already past the `:wait`.
 }
 
 // The program's own fault handler, and what was noted when it was last entered.

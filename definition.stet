@@ -18,6 +18,7 @@ pub spec data State {
   resume_pc: u32,
   interrupts_enabled: Bool,
   fault: FaultState,
+  is_asleep: Bool,
   bytes: List<u8>,
   protection: List<Access>,  // One for each byte.
   guards: List<Access>,      // One for each page.
@@ -38,6 +39,7 @@ pub spec fn state_of(cpu: Cpu, memory: Memory, cycles: Int) -> State {
     resume_pc: cpu.resume_pc,
     interrupts_enabled: cpu.interrupts_enabled,
     fault: cpu.fault,
+    is_asleep: cpu.is_asleep,
     bytes: memory.bytes(),
     protection: memory.protection(),
     guards: memory.guards(),
@@ -69,6 +71,7 @@ pub spec fn Processor.loaded(program: [u8], memory_size: MemorySize) -> Processo
       interrupts_were_enabled: false,
       is_handling: false,
     },
+    is_asleep: false,
     bytes: program + List.filled(memory_size - program.size, u8(0)),
     protection: List.filled(memory_size, Access.read_write),
     guards: List.filled(page_count(memory_size), Access.read_write),
@@ -80,17 +83,38 @@ pub spec fn Processor.loaded(program: [u8], memory_size: MemorySize) -> Processo
 
 pub spec data Ending { stop: Stop, processor: Processor }
 
-// Takes each step or interrupt that begins before `until`, unless the program halts or has a fault
-// that it can't handle.
+// Does all that begins before `until`, unless the program halts, has a fault that it can't handle
+// or sleeps with nothing to wake it.
 pub spec fn Processor.run(self, until: Int) -> Ending {
   opaque
 
-  decreases max(until - @state.cycles, 0)
+  decreases @work_left(until)
 
   if @state.cycles >= until { return Ending { stop: :paused, processor: self } }
-  if @is_interrupt_due() { return @interrupt().run(until) }
-  state = @state.step_or_handle() catch stop { return Ending { stop, processor: self } }
-  Processor { ..self, state }.run(until)
+  next = @next() catch stop { return Ending { stop, processor: self } }
+  next.run(until)
+}
+
+// This gets smaller with all that a run does, even waking, which takes no cycles.
+pub spec fn Processor.work_left(self, until: Int) -> Int {
+  2 * max(until - @state.cycles, 0) + Int(@state.is_asleep)
+}
+
+// Sleeps for one cycle, wakes, takes an interrupt or takes a step.
+pub spec fn Processor.next(self) -> Processor fails Stop {
+  if @state.is_asleep {
+    if @pending.size == 0 { fail Stop.asleep }
+    if @state.cycles < @pending[0] { return @idle(1) }
+    return Processor { ..self, state: State { ..@state, is_asleep: false } }
+  }
+
+  if @is_interrupt_due() { return @interrupt() }
+  Processor { ..self, state: @state.step_or_handle() }
+}
+
+// Lets some cycles pass in which nothing happens.
+pub spec fn Processor.idle(self, cycles: Int) -> Processor {
+  Processor { ..self, state: State { ..@state, cycles: @state.cycles + cycles } }
 }
 
 pub spec fn Processor.is_interrupt_due(self) -> Bool {
@@ -191,6 +215,7 @@ pub spec fn State.execute(self, instruction: Instruction) -> State fails Fault {
       fault: FaultState { ..@fault, pc: @get(a) },
     }
     :guard(a, b) => @guard(@get(a), @get(b)).next(1)
+    :wait => State { ..@next(1), is_asleep: true }
     :set(a, k) => @set(a, k).next(1)
     :add_constant(a, b, k) => @set(a, wrap(@get(b) + k)).next(1)
     :compute(operator, a, b, c) => @set(a, compute(operator, @get(b), @get(c))).next(1)

@@ -69,6 +69,7 @@ pub type Instruction =
   | fault_info(Register, Register)
   | swap_fault(Register)
   | guard(Register, Register)
+  | wait
   | set(Register, u32)
   | add_constant(Register, Register, i32)
   | compute(Operator, Register, Register, Register)
@@ -107,6 +108,7 @@ pub fn encode(instruction: Instruction) -> u64 {
     :fault_info(cause, address) => pack(0x0a, cause, address)
     :swap_fault(register) => pack(0x0b, register)
     :guard(address, access) => pack(0x0c, address, access)
+    :wait => pack(0x0d)
     :set(to, value) => pack(0x08, to, constant: i32.wrap(value))
     :add_constant(to, from, amount) => pack(0x09, to, from, constant: amount)
     :compute(operator, to, left, right) => pack(0x10 + Int(operator), to, left, right)
@@ -144,7 +146,7 @@ pub inline fn decode(word: u64) -> Instruction? {
   spec fields = word.le_bytes()
   claim (result is not none)
     == (fields[1] < 16 and fields[2] < 16 and fields[3] < 16 and match fields[0] {
-      0x01..=0x0c | 0x10..=0x16 | 0x20..=0x23 | 0x30..=0x32 | 0x34..=0x37 => true
+      0x01..=0x0d | 0x10..=0x16 | 0x20..=0x23 | 0x30..=0x32 | 0x34..=0x37 => true
       0x40..=0x49 => fields[1] != fields[2] and fields[1] != fields[3] and fields[2] != fields[3]
       else => false
     })
@@ -168,6 +170,7 @@ pub inline fn decode(word: u64) -> Instruction? {
     0x0a => :fault_info(a, b)
     0x0b => :swap_fault(a)
     0x0c => :guard(a, b)
+    0x0d => :wait
     0x10..=0x16 => :compute(Operator.all[opcode - 0x10], a, b, c)
     0x20..=0x21 => :load(Width.all[opcode - 0x20], a, b, constant)
     0x22..=0x23 => :store(Width.all[opcode - 0x22], a, b, constant)

@@ -10,6 +10,7 @@ test "each instruction has the bytes that the manual gives" {
     (:fault_info(:r1, :r2), [0x0a, 1, 2, 0, 0, 0, 0, 0]),
     (:swap_fault(:r7), [0x0b, 7, 0, 0, 0, 0, 0, 0]),
     (:guard(:r1, :r2), [0x0c, 1, 2, 0, 0, 0, 0, 0]),
+    (:wait, [0x0d, 0, 0, 0, 0, 0, 0, 0]),
     (:set(:r15, 0x8765_4321), [0x08, 15, 0, 0, 0x21, 0x43, 0x65, 0x87]),
     (:add_constant(:r1, :r2, -2), [0x09, 1, 2, 0, 0xfe, 0xff, 0xff, 0xff]),
     (:compute(:add, :r1, :r2, :r3), [0x10, 1, 2, 3, 0, 0, 0, 0]),

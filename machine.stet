@@ -27,8 +27,9 @@ const fault_cycles = 4
 // This leaves a restored machine as many cycles again before its count would overflow.
 const max_restored_cycles = 1 << 62
 
-// After a halt or a fault, pc is still at that instruction.
-pub type Stop = halted | paused | faulted(Fault)
+// After a halt or a fault, pc is still at that instruction. `asleep` means that no interrupt is
+// waiting to wake the processor.
+pub type Stop = halted | paused | faulted(Fault) | asleep
 
 // The host may edit the cpu and the memory between runs. A copy of a Machine is a snapshot.
 pub type Machine {
@@ -134,9 +135,9 @@ pub fn Machine.waiting_times(self) -> List<Cycle> {
   @pending.list()
 }
 
-// Runs until the program halts or has a fault that it can't handle, or else pauses when `until`
-// cycles have passed since the machine started. A step that began before then is finished. Call it
-// again to continue.
+// Runs until the program halts, has a fault that it can't handle or sleeps with nothing to wake it,
+// or else pauses when `until` cycles have passed since the machine started. A step that began
+// before then is finished, but a sleep isn't. Call it again to continue.
 pub fn Machine.run(edit self, until: Cycle = no_limit) -> Stop {
   // It stops as the definition does, with the same registers, memory, cycles and interrupts.
   spec start = (old self).processor()
@@ -163,7 +164,14 @@ pub fn Machine.run(edit self, until: Cycle = no_limit) -> Stop {
 
   while @cycles < until {
     invariant @processor().run(until) == expected
-    decreases until - @cycles
+    decreases 2 * (until - @cycles) + Int(@cpu.is_asleep)
+
+    if @cpu.is_asleep {
+      wake_time = @pending.upcoming().first() else return :asleep
+      @cycles = max(@cycles, min(wake_time, until))
+      if @cycles < until { @cpu.is_asleep = false }
+      continue
+    }
 
     @sprint(until)
     if @cycles >= until { break }
@@ -272,6 +280,7 @@ fn Machine.step(edit self, deadline: Cycle) -> Bool fails Fault {
     }
     :swap_fault(register) => swap(edit @cpu.fault.pc, edit @cpu.registers[Int(register)])
     :guard(address, access) => guard(edit @memory, @cpu.get(address), @cpu.get(access))
+    :wait => @cpu.is_asleep = true
     :set(to, value) => @cpu.set(to, value)
     :add_constant(to, from, amount) => @cpu.set(to, @cpu.get(from) +% u32.wrap(amount))
     :compute(operator, to, left, right) => {

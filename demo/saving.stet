@@ -9,6 +9,7 @@ pub data Save {
   resume_pc: u32,
   interrupts_enabled: Bool,
   fault: FaultState,  // Four numbers and two flags.
+  is_asleep: Bool,
   bytes: List<u8>,
   regions: List<(Int, Int, Int)>,  // Each has an address, a size and an access.
   guards: List<(Int, Int)>,        // Each has a page's address and an access.
@@ -39,6 +40,7 @@ pub fn take_apart(machine: Machine) -> Save {
     resume_pc: machine.cpu.resume_pc,
     interrupts_enabled: machine.cpu.interrupts_enabled,
     fault: machine.cpu.fault,
+    is_asleep: machine.cpu.is_asleep,
     bytes: machine.memory.bytes(),
     regions,
     guards,
@@ -67,8 +69,8 @@ pub fn put_together(save: Save) -> Machine {
     )
   }
 
-  Save { registers, pc, resume_pc, interrupts_enabled, fault, .. } = save
-  cpu = Cpu { registers, pc, resume_pc, interrupts_enabled, fault }
+  Save { registers, pc, resume_pc, interrupts_enabled, fault, is_asleep, .. } = save
+  cpu = Cpu { registers, pc, resume_pc, interrupts_enabled, fault, is_asleep }
   Machine.restore(cpu, memory, save.cycles, save.interrupts_taken, save.waiting_times)
 }
 

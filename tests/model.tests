@@ -13,12 +13,19 @@ pub data Model {
   resume_pc: u32 = 0,
   interrupts_enabled: Bool = false,
   fault: FaultState = FaultState {},
+  is_asleep: Bool = false,
   interrupts_taken: Int = 0,
   cycles: Int = 0,
 }
 
 pub fn Model.run(edit self, until: Int) -> Stop {
   while @cycles < until {
+    if @is_asleep {
+      if @pending.is_empty() { return :asleep }
+      if @pending.any(time => time <= @cycles) { @is_asleep = false } else { @cycles += 1 }
+      continue
+    }
+
     if @interrupts_enabled
         and @pending.find_min_by(time => time) is some(index)
         and @pending[index] <= @cycles {
@@ -92,6 +99,7 @@ fn Model.step(edit self) -> Bool fails Fault {
       if x >= @bytes.size { fail Fault.protected(:write, x) }
       @guards[x / 4096] = [Access.no_access, :read_only].get(y) else :read_write
     }
+    0x0d => @is_asleep = true
     0x10 => @registers[a] = y +% z
     0x11 => @registers[a] = y -% z
     0x12 => @registers[a] = y & z

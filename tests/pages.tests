@@ -140,6 +140,7 @@ test "random programs run across pages as they do on the model" (seed: u64) {
 
     match pair.run(pair.machine.cycles + slice) {
       :paused => {}
+      :asleep => pair.interrupt_soon(edit rng)
       :faulted(:protected(_, address)) if address < size => {
         pair.protect(address, min([30, page][rng.below(2)], size - Int(address)), :read_write)
       }
@@ -166,6 +167,7 @@ test "random programs guard pages and handle faults as they do on the model" (se
     for _ in 0..rng.below(3) { pair.interrupt_at(max(until - rng.below(16), 0)) }
     match pair.run(until) {
       :paused => {}
+      :asleep => pair.interrupt_soon(edit rng)
       :faulted(:protected(_, address)) if address < size => {
         pair.protect(address, min(page, size - Int(address)), :read_write)
         pair.set_guard(address, :read_write)

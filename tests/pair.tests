@@ -34,6 +34,11 @@ pub fn Pair.interrupt_at(edit self, time: Int) {
   @model.pending.push(time)
 }
 
+// Schedules an interrupt for a time that's near, and may have passed.
+pub fn Pair.interrupt_soon(edit self, edit rng: Rng) {
+  @interrupt_at(max(@model.cycles + rng.below(400) - 50, 0))
+}
+
 pub fn Pair.skip_instruction(edit self) {
   @machine.cpu.pc = @machine.cpu.pc +% 8
   @model.pc = @model.pc +% 8
@@ -90,6 +95,7 @@ pub fn Pair.run(edit self, until: Int) -> Stop {
   expect @machine.cpu.pc == @model.pc and @machine.cpu.resume_pc == @model.resume_pc
   expect @machine.cpu.interrupts_enabled == @model.interrupts_enabled
   expect @machine.cpu.fault == @model.fault
+  expect @machine.cpu.is_asleep == @model.is_asleep
   expect @machine.interrupts_taken == @model.interrupts_taken
   expect @machine.waiting_times() == @model.pending.sorted()
   expect @machine.cycles == @model.cycles

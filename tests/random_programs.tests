@@ -72,6 +72,7 @@ fn run_to_end(edit pair: Pair, edit rng: Rng, disturbances: Int, restores: Bool)
     if restores { pair.save_and_restore(edit rng) }
     match pair.run(pair.machine.cycles + rng.below(600)) {
       :paused => {}
+      :asleep => pair.interrupt_soon(edit rng)
       :faulted(:protected(_, address)) if address < memory_size => {
         pair.protect(address, min(1 + rng.below(40), memory_size - Int(address)), :read_write)
       }
@@ -124,6 +125,7 @@ test "a save with any numbers that are accepted runs as it does on the model" (
     resume_pc: start.resume_pc,
     interrupts_enabled: start.interrupts_enabled,
     fault: start.fault,
+    is_asleep: start.is_asleep,
     interrupts_taken: taken,
     cycles,
   }

@@ -1,0 +1,143 @@
+import blockcore { Cpu, Cycle, Instruction, Machine, assemble }
+import ../demo/saving { Save, put_together, take_apart }
+
+// Its sleep begins on cycle 3.
+const program: List<Instruction> = [
+  :jump(3),
+  :add_constant(:r9, :r9, 1),  // 8, the interrupt handler
+  :resume,
+  :enable_interrupts,          // 24
+  :wait,                       // 32
+  :add_constant(:r8, :r9, 0),  // 40
+  :halt,
+]
+
+fn sleeper(times: [Cycle]) -> Machine {
+  var machine = Machine.new(assemble(program), 4096)
+  for time in times { machine.interrupt_at(time) }
+  machine
+}
+
+test "an interrupt wakes the program, and resumes after the wait" {
+  var machine = sleeper([1000])
+  expect machine.run() == :halted and machine.cycles == 1007 and machine.interrupts_taken == 1
+  expect machine.cpu.resume_pc == 40 and machine.cpu.get(:r8) == 1
+}
+
+test "the earliest time wakes it, and one that's repeated interrupts twice" {
+  var machine = sleeper([5000, 1000, 1000])
+  expect machine.run() == :halted and machine.cycles == 1013 and machine.interrupts_taken == 2
+  expect machine.cpu.get(:r8) == 2 and machine.waiting_times() == [5000]
+}
+
+test "a sleep may last one cycle, or none" {
+  (time, end) = each((4, 11), (3, 10))
+  var machine = sleeper([time])
+  expect machine.run() == :halted and machine.cycles == end
+}
+
+test "an interrupt that's due before the wait comes first" {
+  var machine = sleeper([2])
+  expect machine.run() == :asleep and machine.cycles == 9
+  expect machine.cpu.pc == 40 and machine.cpu.resume_pc == 32
+  expect machine.cpu.get(:r9) == 1 and machine.cpu.get(:r8) == 0
+}
+
+test "with interrupts disabled, one wakes the program and stays waiting" {
+  (time, end) = each((1000, 1001), (0, 4))
+  var machine = sleeper([time])
+  machine.memory.write(24, assemble([:disable_interrupts]))
+  if each(false, true) { machine.memory.write(40, assemble([:wait])) }
+  expect machine.run() == :halted and machine.cycles == end
+  expect machine.interrupts_taken == 0 and machine.waiting_times() == [time]
+}
+
+test "with no interrupt, it's asleep until the host schedules one" {
+  var machine = sleeper([])
+  for until in [Int.max_value(), Int.max_value(), 100] {
+    expect machine.run(until) == :asleep and machine.cycles == 3 and machine.cpu.pc == 40
+  }
+
+  (time, end) = each((500, 507), (0, 10))
+  machine.interrupt_at(time)
+  expect machine.run() == :halted and machine.cycles == end and machine.cpu.get(:r8) == 1
+}
+
+test "nothing is fetched during a sleep" {
+  var machine = sleeper([1000])
+  machine.memory.protect(40, 1, :no_access)
+  expect machine.run() == :faulted(:protected(:fetch, 40))
+  expect machine.cycles == 1006 and machine.interrupts_taken == 1
+}
+
+test "a wait ignores its fields, unless one is above 15" {
+  var machine = sleeper([1000])
+  machine.memory.write(32, [0x0d, 0x0f, 0x0f, 0x0f, 0xff, 0xff, 0xff, 0xff])
+  expect machine.run() == :halted and machine.cycles == 1007 and machine.interrupts_taken == 1
+  expect machine.cpu.resume_pc == 40 and machine.cpu.get(:r8) == 1
+
+  machine = sleeper([1000])
+  machine.memory.write(32, [0x0d, 0x10, 0, 0, 0, 0, 0, 0])
+  expect machine.run() == :faulted(:illegal_instruction) and machine.cycles == 2
+}
+
+test "a fault handler can wait" {
+  var machine = sleeper([1000])
+  machine.memory.write(24, [0; 8])
+  machine.cpu.fault.handler = 32
+  expect machine.run() == :halted and machine.cycles == 1001
+  expect machine.interrupts_taken == 0 and machine.waiting_times() == [1000]
+  expect machine.cpu.fault.cause == 5 and machine.cpu.fault.pc == 24
+  expect machine.cpu.fault.is_handling
+}
+
+test "an interrupt handler can wait" {
+  var machine = sleeper([100, 1000])
+  machine.memory.write(8, assemble([:wait, :halt]))
+  expect machine.run() == :halted and machine.cycles == 1000 and machine.cpu.resume_pc == 40
+  expect machine.interrupts_taken == 1 and machine.waiting_times() == [1000]
+}
+
+test "a sleep pauses at the limit, having changed only the cycle count" {
+  var machine = sleeper([each(1000, Int.max_value())])
+  expect machine.run(until: 3) == :paused and machine.cpu.is_asleep
+  before = take_apart(machine)
+  for until in [4, 500, 999, 1000] {
+    expect machine.run(until) == :paused and take_apart(machine) == Save { ..before, cycles: until }
+  }
+}
+
+test "a run that has reached its limit pauses, even with nothing to wake it" {
+  var machine = sleeper([])
+  expect machine.run(until: 3) == :paused
+  expect machine.run(until: 4) == :asleep
+  expect machine.run(until: 3) == :paused and machine.cycles == 3
+}
+
+test "pausing or restoring around a sleep changes nothing" {
+  var whole = sleeper([])
+  if each(false, true) { whole.interrupt_at(each(0, 3, 10)) }
+  if each(false, true) { whole.memory.write(24, assemble([:disable_interrupts])) }
+  var machine = copy whole
+  _ = machine.run(until: each(0..18))
+  if each(false, true) { machine = put_together(take_apart(machine)) }
+  expect machine.run() == whole.run() and take_apart(machine) == take_apart(whole)
+}
+
+test "an earlier interrupt that's scheduled during a sleep cuts it short" {
+  var machine = sleeper([1000])
+  expect machine.run(until: 500) == :paused
+  (time, end) = each((600, 607), (100, 507))
+  machine.interrupt_at(time)
+  expect machine.run() == :halted and machine.cycles == end and machine.waiting_times() == [1000]
+}
+
+test "the only edit that wakes the processor is of its flag" {
+  var machine = sleeper([])
+  expect machine.run() == :asleep
+  machine.memory.write(32, assemble([:halt]))
+  machine.cpu.pc = 48
+  expect machine.run() == :asleep
+  machine.cpu.is_asleep = false
+  expect machine.run() == :halted and machine.cycles == 3
+}
