@@ -21,6 +21,12 @@ fn add_ordinary(edit image: List<u8>, edit rng: Rng) {
   add(edit image, opcode, rng.below(4), rng.below(4), rng.below(4), constant)
 }
 
+// It waits with interrupts either enabled or disabled.
+fn add_wait(edit image: List<u8>, edit rng: Rng) {
+  add(edit image, 0x02 + rng.below(2))
+  add(edit image, 0x0d, rng.below(16), rng.below(16), rng.below(16), rng.below(1 << 32))
+}
+
 // The pointers are often close together, and sometimes reach the code or an end of the memory.
 fn add_block(edit image: List<u8>, edit rng: Rng) {
   pointer = rng.below(memory_size + 8) - 4
@@ -38,14 +44,15 @@ fn add_block(edit image: List<u8>, edit rng: Rng) {
 }
 
 // A handler, a program that enables interrupts, and then data.
-fn random_image(edit rng: Rng) -> List<u8> {
+fn random_image(edit rng: Rng, sleeps: Bool) -> List<u8> {
   var image = List<u8>()
   add(edit image, 0x30, constant: 3)
-  add(edit image, 0x09, 15, 15, constant: 1)
+  add(edit image, if sleeps and rng.below(4) == 0 { 0x0d } else { 0x09 }, 15, 15, constant: 1)
   add(edit image, 0x04)
   add(edit image, 0x02)
   block_percent = [0, 80, 100, 100][rng.below(4)]
   for _ in 0..6 {
+    if sleeps { add_wait(edit image, edit rng) }
     if rng.below(100) < block_percent {
       add_block(edit image, edit rng)
     } else {
@@ -85,9 +92,9 @@ fn run_to_end(edit pair: Pair, edit rng: Rng, disturbances: Int, restores: Bool)
 
 test "random programs run as they do on the model" (seed: u64) {
   var rng = random.new(seed)
-  (disturbances, restores) = (each(0, 2), each(false, true))
+  (disturbances, restores, sleeps) = (each(0, 2), each(false, true), each(false, true))
   for _ in 0..20 {
-    var pair = Pair.new(random_image(edit rng))
+    var pair = Pair.new(random_image(edit rng, sleeps))
     for _ in 0..rng.below(5) {
       start = rng.below(memory_size)
       pair.protect(start, min(rng.below(60), memory_size - start), Access.all[rng.below(3)])
@@ -111,7 +118,7 @@ test "a save with any numbers that are accepted runs as it does on the model" (
   cpu: Cpu,
   times: List<Cycle>,
 ) {
-  var rng = random.new(seed), pair = Pair.new(random_image(edit rng))
+  var rng = random.new(seed), pair = Pair.new(random_image(edit rng, sleeps: each(false, true)))
   cycles = each(0, 1000, (1 << 62) - 100, 1 << 62)
   taken = [0, cycles / 4][rng.below(2)]
   pending = times.map(time => Int(time)) + List.filled_by(8, _ => cycles + rng.below(600))
