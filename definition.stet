@@ -108,9 +108,19 @@ pub spec fn Processor.next(self) -> Processor fails Stop {
     return Processor { ..self, state: State { ..@state, is_asleep: false } }
   }
 
-  if @is_interrupt_due() { return @interrupt() }
-  Processor { ..self, state: @state.step_or_handle() }
+  if @is_interrupt_due() {
+    return if @has_room(4) { @interrupt() } else { @idle(1) }
+  }
+
+  if not @has_room(@state.step_cycles()) { return @idle(1) }
+
+  // Entering the fault handler takes longer than the instruction would have.
+  state = @state.step_or_handle()
+  if @has_room(state.cycles - @state.cycles) { Processor { ..self, state } } else { @idle(1) }
 }
+
+// Nothing is begun that would take the count to 2^63.
+pub spec fn Processor.has_room(self, cycles: Int) -> Bool { @state.cycles + cycles < 1 << 63 }
 
 // Lets some cycles pass in which nothing happens.
 pub spec fn Processor.idle(self, cycles: Int) -> Processor {
@@ -187,6 +197,22 @@ pub spec fn State.step(self) -> State fails Stop {
   instruction = @fetch() catch fault { fail Stop.faulted(fault) }
   if instruction == :halt { fail Stop.halted }
   @execute(instruction) catch fault { fail Stop.faulted(fault) }
+}
+
+// The cycles that the instruction at pc takes for a step, unless it halts or faults.
+pub spec fn State.step_cycles(self) -> Int {
+  claim if @step() returns next { next.cycles == @cycles + result }
+
+  instruction = @fetch() catch _ { return 1 }
+  match instruction {
+    :load(..) | :store(..) => 2
+    :block(block) if @get(block.count) > 0 => match block.operation {
+      :pad | :search => 1
+      :move | :compare => 2
+      :translate => 3
+    }
+    else => 1
+  }
 }
 
 // Returns the instruction at pc.

@@ -27,6 +27,9 @@ const fault_cycles = 4
 // This leaves a restored machine as many cycles again before its count would overflow.
 const max_restored_cycles = 1 << 62
 
+// A sleep can take the count to its largest value. Any step that begins before this cycle fits.
+const safe_limit = no_limit - 3
+
 // After a halt or a fault, pc is still at that instruction. `asleep` means that no interrupt is
 // waiting to wake the processor.
 pub type Stop = halted | paused | faulted(Fault) | asleep
@@ -173,28 +176,54 @@ pub fn Machine.run(edit self, until: Cycle = no_limit) -> Stop {
       continue
     }
 
-    @sprint(until)
+    @sprint(min(until, safe_limit))
     if @cycles >= until { break }
 
     spec before = @processor()
     due = if @cpu.interrupts_enabled { @pending.earliest() } else { no_limit }
     if due <= @cycles {
+      if @idle_unless_fits(interrupt_cycles) { continue }
       @pending.remove(1)
       @enter_handler()
       prove @processor() == before.interrupt()
     } else {
-      has_halted = @step(min(due, until)) catch fault {
+      var deadline = min(min(due, until), safe_limit)
+      if @cycles >= safe_limit {
+        if @idle_unless_fits(@step_cycles()) { continue }
+        deadline = @cycles + 1
+      }
+
+      has_halted = @step(deadline) catch fault {
         if not @can_handle(fault) { return :faulted(fault) }
-        @enter_fault_handler(fault)
+        if not @idle_unless_fits(fault_cycles) { @enter_fault_handler(fault) }
         continue
       }
 
       if has_halted { return :halted }
-      proof steps_are_part_of_run(before, @state(), min(due, until), until)
+      proof steps_are_part_of_run(before, @state(), deadline, until)
     }
   }
 
   :paused
+}
+
+// If the count has no room for these cycles, this lets one pass instead, and returns true.
+fn Machine.idle_unless_fits(edit self, cycles: Size) -> Bool {
+  if @cycles <= no_limit - cycles { return false }
+  @cycles += 1
+  true
+}
+
+// The cycles that the instruction at pc takes for a step, unless it halts or faults.
+fn Machine.step_cycles(self) -> Size {
+  claim result == @state().step_cycles()
+
+  check_access(@memory, @cpu.pc, instruction_size, :fetch) catch _ { return 1 }
+  match decode(@memory.bytes().load_le64(@cpu.pc)) {
+    some(:load(..) | :store(..)) => 2
+    some(:block(block)) if @cpu.get(block.count) > 0 => block.operation.cycles_per_byte
+    else => 1
+  }
 }
 
 inline fn Machine.enter_handler(edit self) {

@@ -29,6 +29,7 @@ pub fn Model.run(edit self, until: Int) -> Stop {
     if @interrupts_enabled
         and @pending.find_min_by(time => time) is some(index)
         and @pending[index] <= @cycles {
+      if @stalls(4) { continue }
       _ = @pending.remove(index)
       (@resume_pc, @pc, @interrupts_enabled) = (@pc, 8, false)
       @interrupts_taken += 1
@@ -47,12 +48,23 @@ pub fn Model.run(edit self, until: Int) -> Stop {
   :paused
 }
 
+// A cycle passes in place of anything that's too long for the count to hold.
+fn Model.stalls(edit self, cost: Int) -> Bool {
+  if @cycles.checked_add(cost) is not none { return false }
+  @cycles += 1
+  true
+}
+
 // Returns false if the fault stops the run instead.
 fn Model.enter_fault_handler(edit self, fault: Fault) -> Bool {
   if @fault.handler == 0 or @fault.is_handling { return false }
+  if fault is :protected(use, at) and at < @bytes.size and not refuses(@guards[at / 4096], use) {
+    return false
+  }
+
+  if @stalls(4) { return true }
   match fault {
     :protected(use, at) => {
-      if at < @bytes.size and not refuses(@guards[at / 4096], use) { return false }
       @fault.cause = if use == :fetch { 1 } else if use == :read { 2 } else { 3 }
       @fault.address = at
     }
@@ -74,6 +86,7 @@ fn Model.step(edit self) -> Bool fails Fault {
   constant = u32(word / 0x1_0000_0000)
   if a > 15 or b > 15 or c > 15 { fail Fault.illegal_instruction }
 
+  if 0x20 <= opcode <= 0x23 and @stalls(2) { return false }
   (x, y, z) = (@registers[a], @registers[b], @registers[c])
   target = @pc +% constant *% 8
   var next = @pc +% 8
@@ -138,6 +151,7 @@ fn Model.step_block(edit self, opcode: u64, a: Int, b: Int, c: Int) fails Fault 
     return
   }
 
+  if @stalls([2, 1, 2, 1, 3][(opcode - 0x40) / 2]) { return }
   (x, y) = (@registers[a], @registers[b])
   stride: u32 = if opcode % 2 == 0 { 1 } else { 0xffff_ffff }
   match opcode {

@@ -1,5 +1,6 @@
 import blockcore { Cpu, Cycle, Instruction, Machine, assemble }
 import ../demo/saving { Save, put_together, take_apart }
+import ./pair { Pair }
 
 // Its sleep begins on cycle 3.
 const program: List<Instruction> = [
@@ -140,4 +141,52 @@ test "the only edit that wakes the processor is of its flag" {
   expect machine.run() == :asleep
   machine.cpu.is_asleep = false
   expect machine.run() == :halted and machine.cycles == 3
+}
+
+const last_cycle = Int.max_value()
+
+test "a program that wakes near the last cycle runs as usual while its cycles fit" {
+  (instruction, cost) = each((Instruction.enable_interrupts, 7), (:disable_interrupts, 1))
+  time = each((1 << 62) + 1, last_cycle - 100, last_cycle - cost - 1)
+  var machine = sleeper([time])
+  machine.memory.write(24, assemble([instruction]))
+  expect machine.run() == :halted and machine.cycles == time + cost
+}
+
+test "an interrupt whose cycles don't fit stays waiting, and the run pauses" {
+  time = last_cycle - each(0..4)
+  var machine = sleeper([time])
+  for _ in 0..2 {
+    expect machine.run() == :paused and machine.cycles == last_cycle and machine.cpu.pc == 40
+    expect machine.interrupts_taken == 0 and machine.waiting_times() == [time]
+  }
+}
+
+test "an interrupt can end on the last cycle" {
+  var machine = sleeper([last_cycle - 4])
+  expect machine.run() == :paused and machine.cycles == last_cycle
+  expect machine.cpu.pc == 8 and machine.interrupts_taken == 1
+}
+
+test "every opcode runs up to the last cycle as it does on the model" {
+  (left, has_handler, pauses) = (each(1..8), each(false, true), each(false, true))
+  (pointer, count) = each((u32(200), u32(0)), (200, 5), (9000, 5))
+  for opcode in 0..=0x4a {
+    var image = assemble([:wait]) + [u8(opcode), 1, 2, 3, 4, 0, 0, 0]
+    image.grow_to(1024, 1)
+    var pair = Pair.new(image)
+    pair.machine.cpu.registers[1..4].copy_from([pointer, 400, count])
+    if has_handler { pair.machine.cpu.fault.handler = 16 }
+    (pair.model.registers, pair.model.fault) = (pair.machine.cpu.registers, pair.machine.cpu.fault)
+    pair.interrupt_at(last_cycle - left)
+    expect pair.run(1) == :paused
+
+    // The model sleeps a cycle at a time, so it's spared most of them.
+    pair.model.cycles = last_cycle - 10
+    if pauses {
+      for before_end in reverse 1..8 { _ = pair.run(last_cycle - before_end) }
+    }
+
+    _ = pair.run(last_cycle)
+  }
 }
