@@ -193,6 +193,7 @@ pub spec fn State.step(self) -> State fails Stop {
   }
 
   claim never fails :paused
+  claim never fails :asleep
 
   instruction = @fetch() catch fault { fail Stop.faulted(fault) }
   if instruction == :halt { fail Stop.halted }
@@ -201,6 +202,9 @@ pub spec fn State.step(self) -> State fails Stop {
 
 // The cycles that the instruction at pc takes for a step, unless it halts or faults.
 pub spec fn State.step_cycles(self) -> Int {
+  opaque
+
+  claim 1 <= result <= 3
   claim if @step() returns next { next.cycles == @cycles + result }
 
   instruction = @fetch() catch _ { return 1 }

@@ -1,25 +1,20 @@
 // Harms that no run can do. The emulator would share any mistake in definition.stet, so these say
 // what a user relies on without going by that file's rules.
 
-import ./definition { Processor, State }
+import ./definition { Ending, Processor, State }
 import ./fault { Fault }
 import ./instructions { Block }
 import ./memory { Access, is_allowed }
+import ./queue { is_in_order }
 
 // A run never changes the host's protection, or a byte that this protects against writing.
 pub proof fn protected_bytes_are_kept(start: Processor, until: Int) {
-  decreases max(until - start.state.cycles, 0)
+  decreases start.work_left(until)
   claim keeps_protected_bytes(start.state, start.run(until).processor.state)
 
   if start.state.cycles >= until { return }
-  if start.is_interrupt_due() {
-    protected_bytes_are_kept(start.interrupt(), until)
-  } else {
-    if start.state.step_or_handle() returns state {
-      step_obeys_guards(start.state, state)
-      protected_bytes_are_kept(Processor { ..start, state }, until)
-    }
-  }
+  if start.state.step_or_handle() returns state { step_obeys_guards(start.state, state) }
+  if start.next() returns next { protected_bytes_are_kept(next, until) }
 }
 
 pub spec fn keeps_protected_bytes(before: State, after: State) -> Bool {
@@ -46,34 +41,22 @@ pub proof fn step_obeys_guards(start: State, next: State) {
 // A byte only faults if it's past the end of the memory, or is protected or guarded against that
 // very use.
 pub proof fn allowed_bytes_never_fault(start: Processor, until: Int) {
-  decreases max(until - start.state.cycles, 0)
+  decreases start.work_left(until)
   claim if start.run(until).stop is :faulted(:protected(use, address)) {
     not is_allowed(start.run(until).processor.state.accesses(), address, use)
   }
 
   if start.state.cycles >= until { return }
-  if start.is_interrupt_due() {
-    allowed_bytes_never_fault(start.interrupt(), until)
-  } else {
-    if start.state.step_or_handle() returns state {
-      allowed_bytes_never_fault(Processor { ..start, state }, until)
-    }
-  }
+  if start.next() returns next { allowed_bytes_never_fault(next, until) }
 }
 
 // Each interrupt is either counted as taken or still waiting, and none is taken before its time.
 pub proof fn no_interrupt_is_lost(start: Processor, until: Int) {
-  decreases max(until - start.state.cycles, 0)
+  decreases start.work_left(until)
   claim accounts_for_interrupts(start, start.run(until).processor)
 
   if start.state.cycles >= until { return }
-  if start.is_interrupt_due() {
-    no_interrupt_is_lost(start.interrupt(), until)
-  } else {
-    if start.state.step_or_handle() returns state {
-      no_interrupt_is_lost(Processor { ..start, state }, until)
-    }
-  }
+  if start.next() returns next { no_interrupt_is_lost(next, until) }
 }
 
 pub spec fn accounts_for_interrupts(before: Processor, after: Processor) -> Bool {
@@ -87,38 +70,24 @@ pub spec fn accounts_for_interrupts(before: Processor, after: Processor) -> Bool
 // Stopping at any cycle and going on gives the same ending as not stopping.
 pub proof fn pause_is_harmless(start: Processor, pause: Int, until: Int) {
   require pause <= until
-  decreases max(pause - start.state.cycles, 0)
+  decreases start.work_left(pause)
   claim start.run(pause).processor.run(until) == start.run(until)
 
   if start.state.cycles >= pause { return }
-  if start.is_interrupt_due() {
-    pause_is_harmless(start.interrupt(), pause, until)
-  } else {
-    if start.state.step_or_handle() returns state {
-      pause_is_harmless(Processor { ..start, state }, pause, until)
-    }
-  }
+  if start.next() returns next { pause_is_harmless(next, pause, until) }
 }
 
 // Nothing that a run does depends on a byte that the host doesn't let it read.
 pub proof fn hidden_bytes_never_show(a: Processor, b: Processor, until: Int) {
   require look_alike(a, b)
-  decreases max(until - a.state.cycles, 0)
+  decreases a.work_left(until)
   claim a.run(until).stop == b.run(until).stop
     and look_alike(a.run(until).processor, b.run(until).processor)
 
   if a.state.cycles >= until { return }
-  if a.is_interrupt_due() {
-    hidden_bytes_never_show(a.interrupt(), b.interrupt(), until)
-  } else {
-    step_ignores_hidden_bytes(a.state, b.state, a.state.protection)
-    if a.state.step_or_handle() returns next_a and b.state.step_or_handle() returns next_b {
-      hidden_bytes_never_show(
-        Processor { ..a, state: next_a },
-        Processor { ..b, state: next_b },
-        until,
-      )
-    }
+  step_ignores_hidden_bytes(a.state, b.state, a.state.protection)
+  if a.next() returns next_a and b.next() returns next_b {
+    hidden_bytes_never_show(next_a, next_b, until)
   }
 }
 
@@ -142,6 +111,7 @@ proof fn step_ignores_hidden_bytes(a: State, b: State, accesses: [Access]) {
     access != :no_access or a.protection[at] == :no_access or a.guards[at / 4096] == :no_access
   }
 
+  claim a.step_cycles() == b.step_cycles()
   claim if a.step() fails stop { b.step() fails stop }
   claim if a.step() returns next {
     b.step() returns other and states_look_alike(next, other, accesses)
@@ -206,4 +176,46 @@ pub proof fn block_retries_in_place(start: State, fault: Fault, handled: State, 
     delay = retried.cycles - start.cycles
     retried.step() == State { ..next, fault: retried.fault, cycles: next.cycles + delay }
   }
+}
+
+// Until some interrupt's time has come, a sleeping processor changes nothing but its cycle count.
+pub proof fn sleep_only_passes_time(start: Processor, until: Int) {
+  require start.state.is_asleep, start.state.cycles <= until
+  require start.pending.size > 0, every time in start.pending { until <= time }
+  decreases until - start.state.cycles
+  claim start.run(until) == Ending {
+    stop: :paused,
+    processor: Processor { ..start, state: State { ..start.state, cycles: until } },
+  }
+
+  if start.state.cycles < until { sleep_only_passes_time(start.idle(1), until) }
+}
+
+// Once any interrupt's time has come, a sleeping processor goes on just as if it were awake. So
+// waking takes no cycles, changes nothing else and uses up no interrupt.
+pub proof fn waking_is_immediate(start: Processor, until: Int) {
+  require start.state.cycles < until, is_in_order(start.pending)
+  require any time in start.pending { time <= start.state.cycles }
+  claim start.run(until)
+    == Processor { ..start, state: State { ..start.state, is_asleep: false } }.run(until)
+}
+
+// A run only stops as asleep if the processor is, and no interrupt is waiting, however far off.
+pub proof fn no_interrupt_is_slept_through(start: Processor, until: Int) {
+  spec end = start.run(until)
+
+  decreases start.work_left(until)
+
+  claim if end.stop == :asleep {
+    end.processor.state.is_asleep and end.processor.pending.size == 0
+  }
+
+  if start.state.cycles >= until { return }
+  if start.next() returns next { no_interrupt_is_slept_through(next, until) }
+}
+
+// Nothing but a `:wait` puts the processor to sleep.
+pub proof fn only_a_wait_sleeps(start: Processor) {
+  require not start.state.is_asleep
+  claim if start.next() returns next and next.state.is_asleep { start.state.fetch() returns :wait }
 }

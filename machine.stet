@@ -13,7 +13,7 @@ import ./instructions {
 }
 import ./laws { accounts_for_interrupts, keeps_protected_bytes }
 import ./memory { Access, Memory, MemorySize, OutOfRange, Use, are_allowed, is_allowed, page_size }
-import ./proofs/steps { leads_to, one_step, steps_are_part_of_run }
+import ./proofs/steps { keeps_flags, leads_to, one_step, steps_are_part_of_run }
 import ./proofs/stretches { is_at, is_block_allowed, is_next, is_stretch, one_more_step }
 import ./queue { Cycle, Queue, no_limit }
 import ./rows
@@ -147,6 +147,7 @@ pub fn Machine.run(edit self, until: Cycle = no_limit) -> Stop {
   spec expected = start.run(until)
   claim Ending { stop: result, processor: @processor() } == expected
   claim terminates
+  claim never panics
 
   // It changes no protection or protected byte, faults on no allowed one, and loses no interrupt.
   claim keeps_protected_bytes(start.state, @state()) by {
@@ -161,6 +162,10 @@ pub fn Machine.run(edit self, until: Cycle = no_limit) -> Stop {
 
   claim accounts_for_interrupts(start, @processor()) by { laws.no_interrupt_is_lost(start, until) }
 
+  claim if result == :asleep { @cpu.is_asleep and @processor().pending.size == 0 } by {
+    laws.no_interrupt_is_slept_through(start, until)
+  }
+
   // It never pauses early, and is at most 3 cycles late, since no step takes more than 4.
   claim result != :paused or @cycles >= until
   claim @cycles == old @cycles or @cycles < until + 4
@@ -170,49 +175,83 @@ pub fn Machine.run(edit self, until: Cycle = no_limit) -> Stop {
     decreases 2 * (until - @cycles) + Int(@cpu.is_asleep)
 
     if @cpu.is_asleep {
-      wake_time = @pending.upcoming().first() else return :asleep
-      @cycles = max(@cycles, min(wake_time, until))
-      if @cycles < until { @cpu.is_asleep = false }
+      if @pending.upcoming().is_empty() { return :asleep }
+      @sleep(until)
       continue
     }
 
-    @sprint(min(until, safe_limit))
-    if @cycles >= until { break }
-
     spec before = @processor()
-    due = if @cpu.interrupts_enabled { @pending.earliest() } else { no_limit }
-    if due <= @cycles {
-      if @idle_unless_fits(interrupt_cycles) { continue }
-      @pending.remove(1)
-      @enter_handler()
-      prove @processor() == before.interrupt()
-    } else {
-      var deadline = min(min(due, until), safe_limit)
-      if @cycles >= safe_limit {
-        if @idle_unless_fits(@step_cycles()) { continue }
-        deadline = @cycles + 1
-      }
-
-      has_halted = @step(deadline) catch fault {
-        if not @can_handle(fault) { return :faulted(fault) }
-        if not @idle_unless_fits(fault_cycles) { @enter_fault_handler(fault) }
-        continue
-      }
-
-      if has_halted { return :halted }
-      proof steps_are_part_of_run(before, @state(), deadline, until)
+    @sprint(min(until, safe_limit))
+    proof {
+      laws.pause_is_harmless(before, min(until, safe_limit), until)
+      laws.pause_is_harmless(@processor(), min(until, safe_limit), until)
     }
+
+    if @cycles >= until { break }
+    @interrupt_or_step(until) catch stop { return stop }
   }
 
   :paused
 }
 
-// If the count has no room for these cycles, this lets one pass instead, and returns true.
-fn Machine.idle_unless_fits(edit self, cycles: Size) -> Bool {
-  if @cycles <= no_limit - cycles { return false }
-  @cycles += 1
-  true
+// Does whatever a sprint stopped before. If the count has no room for that, a cycle passes instead.
+fn Machine.interrupt_or_step(edit self, until: Cycle) fails Stop {
+  spec start = (old self).processor()
+  proved require not @cpu.is_asleep, @cycles < until
+  claim if fails stop { start.next() fails stop and @processor() == start }
+  claim if succeeds { @processor().run(until) == start.run(until) }
+  claim if succeeds { old @cycles < @cycles < until + 4 }
+
+  proof unfold start.run(until)
+  due = if @cpu.interrupts_enabled { @pending.earliest() } else { no_limit }
+  prove start.is_interrupt_due() == (due <= @cycles)
+  if due <= @cycles {
+    if not @has_room(interrupt_cycles) { return @spend(1) }
+    @pending.remove(1)
+    @enter_handler()
+    prove @processor() == start.interrupt()
+    return
+  }
+
+  var deadline = min(min(due, until), safe_limit)
+  if @cycles >= safe_limit {
+    if not @has_room(@step_cycles()) { return @spend(1) }
+    deadline = @cycles + 1
+  }
+
+  has_halted = @step(deadline) catch fault {
+    if not @can_handle(fault) { fail Stop.faulted(fault) }
+    if not @has_room(fault_cycles) { return @spend(1) }
+    return @enter_fault_handler(fault)
+  }
+
+  if has_halted { fail Stop.halted }
+  proof steps_are_part_of_run(start, @state(), deadline, until)
 }
+
+// Sleeps until the earliest waiting time and wakes, unless the run's limit is reached.
+fn Machine.sleep(edit self, until: Cycle) {
+  spec start = (old self).processor()
+  proved require @cpu.is_asleep, @pending.times().size > 0, @cycles < until
+  claim @processor().run(until) == start.run(until)
+  claim old @cycles <= @cycles <= until and @cpu.is_asleep == (@cycles == until)
+
+  end = min(@pending.earliest(), until)
+  if @cycles < end {
+    @cycles = end
+    proof {
+      laws.sleep_only_passes_time(start, end)
+      laws.pause_is_harmless(start, end, until)
+    }
+  }
+
+  if @cycles < until {
+    proof laws.waking_is_immediate(@processor(), until)
+    @cpu.is_asleep = false
+  }
+}
+
+fn Machine.has_room(self, cycles: Size) -> Bool { @cycles <= no_limit - cycles }
 
 // The cycles that the instruction at pc takes for a step, unless it halts or faults.
 fn Machine.step_cycles(self) -> Size {
@@ -227,6 +266,8 @@ fn Machine.step_cycles(self) -> Size {
 }
 
 inline fn Machine.enter_handler(edit self) {
+  proved require @has_room(interrupt_cycles)
+
   @cpu.resume_pc = @cpu.pc
   @cpu.pc = handler_address
   @cpu.interrupts_enabled = false
@@ -246,6 +287,7 @@ fn Machine.can_handle(self, fault: Fault) -> Bool {
 }
 
 fn Machine.enter_fault_handler(edit self, fault: Fault) {
+  proved require @has_room(fault_cycles)
   claim @state() == (old self).state().enter_fault_handler(fault)
 
   (@cpu.fault.cause, @cpu.fault.address) = match fault {
@@ -268,6 +310,8 @@ fn Machine.enter_fault_handler(edit self, fault: Fault) {
 // whether the program halted.
 fn Machine.step(edit self, deadline: Cycle) -> Bool fails Fault {
   require @cycles < deadline
+  proved require deadline <= safe_limit
+    or (deadline == @cycles + 1 and @cycles + @state().step_cycles() <= no_limit)
   claim @cycles == old @cycles or @cycles < deadline + 4
 
   // It takes the definition's steps, or else halts or faults as that does and changes nothing.
@@ -351,7 +395,9 @@ fn Machine.step(edit self, deadline: Cycle) -> Bool fails Fault {
 }
 
 fn Machine.spend(edit self, cycles: Size) {
-  @cycles = @cycles.checked_add(cycles) else panic("no machine lasts for 2^63 cycles")
+  proved require @has_room(cycles)
+
+  @cycles += cycles
 }
 
 fn jump_target(pc: u32, distance: Distance) -> u32 { pc +% u32.wrap(distance) *% instruction_size }

@@ -20,6 +20,8 @@ spec fn Runner.state(self, r: Registers, cpu: Cpu, memory: Memory) -> State {
 
 // Takes steps and interrupts that begin before `until`, and may stop before any of them.
 simd fn Machine.sprint(edit self, until: Cycle) {
+  proved require not @cpu.is_asleep, until <= safe_limit
+  claim not @cpu.is_asleep
   claim @cycles == old @cycles or old @cycles < @cycles < until + 4
 
   // The rest of the run ends as the whole of it would have.
@@ -34,6 +36,7 @@ simd fn Machine.sprint(edit self, until: Cycle) {
   // A sprint stops before a `:guard`, so bytes that could be run stay that way in here.
   var code_start: MemorySize = 0, code_end: MemorySize = 0
   while @cycles < until {
+    invariant not @cpu.is_asleep
     invariant taken <= known and @sprinting(registers, taken).run(until) == expected
     invariant if taken < known {
       due == @pending.times()[taken]
@@ -72,8 +75,7 @@ simd fn Machine.sprint(edit self, until: Cycle) {
     }
 
     @cpu.pc = u32.wrap(runner.pc)
-    @cycles =
-      deadline.checked_sub(runner.cycles_left) else panic("no machine lasts for 2^63 cycles")
+    @cycles = deadline - runner.cycles_left
     proof steps_are_part_of_run(before, @sprinting(registers, taken).state, deadline, until)
     if is_unusual { break }
   }
@@ -111,13 +113,14 @@ inline fn Runner.run(
 
   // However it ends, it has only taken the definition's steps.
   claim leads_to(start, @state(r, cpu, memory), @deadline) and @deadline == old @deadline
+  claim cpu.is_asleep == old cpu.is_asleep
   claim if succeeds and old @cycles_left > 0 { @cycles_left < old @cycles_left }
 
   last = min(code_end, memory.bytes().size) - instruction_size
   while @cycles_left > 0 {
     // Each pass takes one more of the definition's steps, or a stretch of them.
     invariant leads_to(start, @state(r, cpu, memory), @deadline)
-    invariant cpu.interrupts_enabled == start.interrupts_enabled
+    invariant keeps_flags(start, @state(r, cpu, memory))
     invariant @pc % instruction_size == 0 and code_start <= @pc
     invariant @cycles_left < old @cycles_left
       or (@cycles_left == old @cycles_left and @pc < code_end)

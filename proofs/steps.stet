@@ -3,7 +3,7 @@
 import ../definition { Processor, State }
 
 // The definition gets from one state to the other, in steps that all begin before the deadline.
-// Only the last may enable or disable interrupts, since the deadline depends on that.
+// Only the last may be a `:wait`, or enable or disable interrupts, which the deadline depends on.
 pub spec fn leads_to(start: State, end: State, deadline: Int) -> Bool {
   opaque
 
@@ -17,8 +17,11 @@ pub spec fn leads_to(start: State, end: State, deadline: Int) -> Bool {
   if start == end { return true }
   if start.cycles >= deadline { return false }
   next = start.step() catch _ { return false }
-  next == end
-    or (next.interrupts_enabled == start.interrupts_enabled and leads_to(next, end, deadline))
+  next == end or (keeps_flags(start, next) and leads_to(next, end, deadline))
+}
+
+pub spec fn keeps_flags(before: State, after: State) -> Bool {
+  after.interrupts_enabled == before.interrupts_enabled and after.is_asleep == before.is_asleep
 }
 
 pub proof fn one_step(start: State, end: State, deadline: Int) {
@@ -28,7 +31,7 @@ pub proof fn one_step(start: State, end: State, deadline: Int) {
 
 pub proof fn join_steps(start: State, middle: State, end: State, deadline: Int) {
   require leads_to(start, middle, deadline), leads_to(middle, end, deadline)
-  require middle.interrupts_enabled == start.interrupts_enabled
+  require keeps_flags(start, middle)
   decreases max(deadline - start.cycles, 0)
   claim leads_to(start, end, deadline)
 
@@ -40,6 +43,7 @@ pub proof fn join_steps(start: State, middle: State, end: State, deadline: Int) 
 // Steps that begin before the run's limit and before any interrupt is due are part of that run.
 pub proof fn steps_are_part_of_run(start: Processor, end: State, deadline: Int, until: Int) {
   require leads_to(start.state, end, deadline), deadline <= until
+  require not start.state.is_asleep, end.cycles < 1 << 63
   require if start.state.interrupts_enabled and start.pending.size > 0 {
     deadline <= start.pending[0]
   }
