@@ -144,6 +144,7 @@ pub proof fn block_resumes_in_place(start: Processor, handled: State, block: Blo
     resumed.step() == State { ..next, resume_pc: start.state.pc, cycles: next.cycles + delay }
   }
 
+  // The same bytes are at the same pc, so the same block is fetched.
   unfold resumed.fetch()
 }
 
@@ -198,20 +199,6 @@ pub proof fn waking_is_immediate(start: Processor, until: Int) {
   require any time in start.pending { time <= start.state.cycles }
   claim start.run(until)
     == Processor { ..start, state: State { ..start.state, is_asleep: false } }.run(until)
-}
-
-// A run only stops as asleep if the processor is, and no interrupt is waiting, however far off.
-pub proof fn no_interrupt_is_slept_through(start: Processor, until: Int) {
-  spec end = start.run(until)
-
-  decreases start.work_left(until)
-
-  claim if end.stop == :asleep {
-    end.processor.state.is_asleep and end.processor.pending.size == 0
-  }
-
-  if start.state.cycles >= until { return }
-  if start.next() returns next { no_interrupt_is_slept_through(next, until) }
 }
 
 // Nothing but a `:wait` puts the processor to sleep.

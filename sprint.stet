@@ -36,7 +36,6 @@ simd fn Machine.sprint(edit self, until: Cycle) {
   // A sprint stops before a `:guard`, so bytes that could be run stay that way in here.
   var code_start: MemorySize = 0, code_end: MemorySize = 0
   while @cycles < until {
-    invariant not @cpu.is_asleep
     invariant taken <= known and @sprinting(registers, taken).run(until) == expected
     invariant if taken < known {
       due == @pending.times()[taken]
@@ -49,7 +48,6 @@ simd fn Machine.sprint(edit self, until: Cycle) {
     if @cpu.interrupts_enabled and due <= @cycles {
       if taken == known { break }
       spec waiting = @sprinting(registers, taken)
-      proof unfold waiting.run(until)
       @enter_handler()
       taken += 1
       prove @sprinting(registers, taken) == waiting.interrupt()

@@ -129,6 +129,7 @@ proof fn last_step(start: State, block: Block, n: Int, bytes: [u8]) {
   require n > 0, can_pass(start, block, n, bytes)
 
   claim middle.step_block(block) returns end and end == after_passing(start, block, n, bytes) by {
+    // Each of the ten opcodes has its own reason.
     cases block.operation, block.direction
   }
 }
