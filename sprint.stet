@@ -202,7 +202,11 @@ inline fn Runner.run(
     }
 
     // Without the split, this is only found by the prover's longer search.
-    prove is_next(now, @state(r, cpu, memory), @deadline) by { cases now.fetch() returns :block(_) }
+    prove is_next(now, @state(r, cpu, memory), @deadline) by {
+      if now.fetch() returns instruction {
+        prove is_next(now, @state(r, cpu, memory), @deadline) by { cases instruction }
+      }
+    }
   }
 }
 
