@@ -1,5 +1,5 @@
 # blockcore
-An emulator, as a Stet package, for an invented 32-bit processor whose block instructions move, pad, compare, search and translate bytes in either direction. One can stop partway, for an interrupt or at protected memory, and continue from three ordinary registers. A program can guard its pages and handle its own faults. The state and cycles are those of handling one byte at a time, though the work is done with bulk slice operations.
+An emulator, as a Stet package, for an invented 32-bit processor whose block instructions move, pad, compare, search and translate bytes in either direction. One can stop partway, for an interrupt or at protected memory, and continue from three ordinary registers. A program can guard its pages, handle its own faults and sleep until its next interrupt. The state and cycles are those of handling one byte at a time, though the work is done with bulk slice operations.
 
 Add it to a program with `stet add PATH/TO/THIS/FOLDER local/blockcore`, and then:
 
@@ -37,9 +37,10 @@ For more control, make a `Machine`. demo/main.stet uses one to follow a megabyte
 | `Machine.restore(cpu, memory, cycles, interrupts_taken, waiting_times)` | Makes a machine that goes on from where another stopped. |
 | `interrupt_at(time)` | Schedules an interrupt, in cycles since the machine started. |
 | `waiting_times()` | Lists the times of the interrupts that haven't been taken, earliest first, with any that are repeated or overdue. |
-| `run(until)` | Returns `:halted`, `:faulted(fault)` for a fault that the program can't handle, or `:paused` once that cycle is reached. Call it again to go on. Without `until`, a program that loops forever never returns. |
+| `run(until)` | Returns `:halted`, `:faulted(fault)` for a fault that the program can't handle, `:asleep` if it sleeps with no interrupt waiting, or `:paused` once that cycle is reached. Call it again to go on. Without `until`, a program that loops forever never returns. |
 | `cpu`, `cycles`, `interrupts_taken` | The state. You can edit `cpu` between runs, and a copy of a Machine is a snapshot. |
 | `cpu.fault` | The fault `handler`'s address, the fault `pc`, the `cause`, the fault `address`, the saved flag `interrupts_were_enabled`, and `is_handling`. |
+| `cpu.is_asleep` | Whether the processor has run a `:wait` and has yet to wake. |
 | `memory.protect(address, size, access)` | Makes any range of bytes `:no_access`, `:read_only` or `:read_write`. That's the host's protection, which no program can change. |
 | `memory.region_at(address)` | Returns the `start`, `end` and `access` of the longest range of one protection that an address is in, whatever the guards. |
 | `memory.set_guard(address, access)`, `memory.guard_at(address)` | Set or read the guard of the page that an address is in. Past the memory's end, setting fails and reading gives `:no_access`. |
@@ -47,7 +48,7 @@ For more control, make a `Machine`. demo/main.stet uses one to follow a megabyte
 | `memory.write(address, data)`, `memory.bytes()` | Write, read or edit memory, whatever its protection and guards. |
 
 ## Saving and restoring
-A machine has five parts: its cpu with the fault state, its memory with the protection and the guards, its cycle count, its count of interrupts taken, and its waiting times. You can read them wherever it stopped, and `Machine.restore` puts them together again, with the times in any order. That takes no cycles and no interrupt. Interrupt times and `until` still count from the original machine's start. A `Cpu` that's made without `fault` has no handler, and a new `Memory` has every page open.
+A machine has five parts: its cpu with the fault state and `is_asleep`, its memory with the protection and the guards, its cycle count, its count of interrupts taken, and its waiting times. You can read them wherever it stopped, and `Machine.restore` puts them together again, with the times in any order. That takes no cycles and no interrupt. Interrupt times and `until` still count from the original machine's start. A `Cpu` that's made without `fault` has no handler, one without `is_asleep` is awake, and a new `Memory` has every page open.
 
 The file's format is up to you. This example, which is also demo/saving.stet, goes as far as plain numbers and bytes and back:
 
@@ -147,12 +148,12 @@ A save may be damaged, so `Machine.restore` takes any numbers, and fails with a 
 
 | Error | When |
 |-|-|
-| `:bad_cycles(count)` | The cycle count is negative or above 2^62. A machine can run past 2^62, but can't be restored from there. |
+| `:bad_cycles(count)` | The cycle count is negative or above 2^62. A machine can run or sleep past 2^62, but can't be restored from there. |
 | `:bad_interrupts_taken(count)` | The count of interrupts taken is negative, or four times it is more than the cycle count. |
 | `:bad_waiting_time(time)` | A waiting time is negative. |
 
 ## The processor
-It has registers r0 to r15, `pc`, `resume_pc`, a flag that enables interrupts, and the six parts of `cpu.fault`. All start at 0, so interrupts start disabled. Arithmetic and addresses wrap at 2^32, comparisons are unsigned, and words are stored lowest byte first.
+It has registers r0 to r15, `pc`, `resume_pc`, a flag that enables interrupts, another that says it's asleep, and the six parts of `cpu.fault`. All start at 0, so interrupts start disabled. Arithmetic and addresses wrap at 2^32, comparisons are unsigned, and words are stored lowest byte first.
 
 An instruction is 8 bytes: an opcode, register numbers a, b and c, and a 32-bit constant k. It's illegal if the opcode is unknown or any of a, b and c is above 15. Otherwise unused fields are ignored. A jump's k is signed, and counts instructions from the jump itself.
 
@@ -169,6 +170,7 @@ An instruction is 8 bytes: an opcode, register numbers a, b and c, and a 32-bit 
 | 0A | `:fault_info(a, b)` | Puts the cause in a, and then the fault address in b | 1 |
 | 0B | `:swap_fault(a)` | Swaps a with the fault pc | 1 |
 | 0C | `:guard(a, b)` | Guards the page that holds the address in a, from the next fetch on. In b, 0 is no access, 1 read-only, and anything else read-write. An address past the memory's end faults as a write there | 1 |
+| 0D | `:wait` | Goes on to the next instruction, and then sleeps until an interrupt's time has come | 1 |
 | 10 to 16 | `:compute(operator, a, b, c)` | a = b `:add`, `:subtract`, `:bit_and`, `:bit_or`, `:bit_xor`, `:shift_left` or `:shift_right` c. A shift uses c's lowest 5 bits | 1 |
 | 20, 21 | `:load(width, a, b, k)` | Reads a from the `:byte` or `:word` at b + k | 2 |
 | 22, 23 | `:store(width, a, b, k)` | Writes a there | 2 |
@@ -194,6 +196,15 @@ If c is 0, the step takes 1 cycle, uses no memory and finishes. A step that fini
 Before each step, if interrupts are enabled and one's time has come, the processor saves pc in `resume_pc`, disables interrupts and jumps to address 8, which takes 4 cycles. Interrupts that can't be taken yet wait in a queue, and are never merged. A handler has to put back any registers that it uses.
 
 A step that faults changes nothing and takes no cycles, so you can mend the cause and run again. The fault is `:illegal_instruction`, `:misaligned(address)` for a word or an instruction that isn't at a multiple of its size, or `:protected(use, address)` with the first byte that couldn't be fetched, read or written. Addresses past the end of the memory are protected.
+
+### Sleeping
+After a `:wait` the processor fetches nothing, and the cycle count goes on to the earliest waiting time, unless it has reached that already. Waking takes no cycles. If interrupts are enabled, the interrupt is then taken as usual, so `:resume` returns to the instruction after the `:wait`. If they're disabled, it still wakes the processor, but stays waiting, and the program goes on. It works the same in either kind of handler.
+
+An interrupt that's due before the `:wait` begins comes first, as with any instruction, and the `:wait` then sleeps until the next one. So to be sure of not sleeping through a tick, disable interrupts, look for work, `:wait` if there's none, and then enable them.
+
+If no interrupt is waiting, the run returns `:asleep` with no more cycles counted. Running again gives the same, until you schedule one. A sleep that reaches `until` pauses at just that cycle, and the next run goes on with it, so a save has to keep `cpu.is_asleep`.
+
+A sleep can take the cycle count as far as its largest value, 2^63 - 1. An instruction, an interrupt or an entry to the fault handler whose cycles would go past that is never begun. The count just goes on to `until`, or without one to that last cycle, and the run pauses.
 
 ### Guards and fault handlers
 Each 4096-byte page, including a short last one, has a guard, which starts as `:read_write`. A program may use a byte only if both the guard and the host's protection allow it. Setting either leaves the other alone.
@@ -254,7 +265,7 @@ fn main() {
 ```
 
 ## Speed
-Nearly everything runs in one tight loop (sprint.stet), which handles blocks in rows of 64 bytes (rows.stet). It leaves the awkward steps to a general one (machine.stet, blocks.stet and bulk.stet): those that might fault, the five instructions for guards and faults, and blocks that reach an end of the memory, their own table or their own instruction.
+Nearly everything runs in one tight loop (sprint.stet), which handles blocks in rows of 64 bytes (rows.stet). It leaves the awkward steps to a general one (machine.stet, blocks.stet and bulk.stet): those that might fault, the five instructions for guards and faults, `:wait`, and blocks that reach an end of the memory, their own table or their own instruction.
 
 These times are from one core of a shared Xeon with AVX-512, and vary by half from run to run. bench/records.stet is a whole emulator's load, with 8 million text records, 40,000 long blocks, 25 million interrupts and 8,000 faults. It takes 2 s, or about 5 s without AVX-512. The rest are from bench/main.stet, for 1 MiB.
 
@@ -267,10 +278,10 @@ These times are from one core of a shared Xeon with AVX-512, and vary by half fr
 | Moves of 16 bytes each | 0.7 ms, or three times that if their 4 KiB pages have protected bytes |
 | A copy loop of ordinary instructions | 5 ms |
 
-A call of `run` costs 20 to 30 ns. Protecting a page or less takes about a microsecond, even among a million ranges and in any order. Besides the memory and the waiting interrupts, a machine keeps one byte for each 4 KiB page, another for each up to the last that's been guarded, and about 32 to 64 bytes for each range of one protection. A program pages in 1 GiB, with 262,143 faults, in under a second (bench/paging.stet). `first_refused` looks at each page up to the last that's been guarded, which takes about 2 ms for 4 GiB.
+A call of `run` costs 20 to 30 ns. So does a sleep of any length, with the interrupt that ends it (bench/sleeping.stet). Protecting a page or less takes about a microsecond, even among a million ranges and in any order. Besides the memory and the waiting interrupts, a machine keeps one byte for each 4 KiB page, another for each up to the last that's been guarded, and about 32 to 64 bytes for each range of one protection. A program pages in 1 GiB, with 262,143 faults, in under a second (bench/paging.stet). `first_refused` looks at each page up to the last that's been guarded, which takes about 2 ms for 4 GiB.
 
 ## What's proved
-definition.stet gives the processor above one step and one byte at a time. **Every run ends just as that definition's does,** with the same halt, pause or fault, and the same registers, fault state, memory, guards, cycles and interrupts taken and waiting. That's for any program, protection, guards, interrupt times and limit, whatever the host did between runs, in both the tight loop and the general step. So:
+definition.stet gives the processor above one step and one byte at a time. **Every run ends just as that definition's does,** with the same halt, pause, fault or sleep, and the same registers, fault state, memory, guards, cycles and interrupts taken and waiting. That's for any program, protection, guards, interrupt times and limit, whatever the host did between runs, in both the tight loop and the general step. So:
 - A move gives the bytes of the byte-by-byte order, in either direction and at every overlap. A translate gives each byte its entry, and a compare or a search ends at the nearest byte that it's looking for. That includes a block that overwrites its own table or instruction.
 - A fault names the first byte that's refused, and leaves the pointers, the count and the memory as the steps before it did. It enters the handler or stops the run as is said above.
 - An interrupt is taken before the first step that would begin at or after its time with interrupts enabled, in whatever order the times were given.
@@ -281,10 +292,15 @@ The emulator would share a mistake in the definition, so these are proved too, m
 - No step changes a byte whose guard isn't `:read_write` at the time, or depends on one whose guard is `:no_access`. Only a `:guard` of a page changes its guard.
 - A `:protected` fault that stops a run never names a byte that's allowed for that use.
 - Every interrupt is either counted as taken or still waiting, and none is taken early, however many faults are handled.
-- Pausing a run at any cycle, even in a fault handler, and continuing it changes nothing.
+- Pausing a run at any cycle, even in a fault handler or a sleep, and continuing it changes nothing.
 - If a handler puts back the registers, the memory and `resume_pc`, a block resumes with the very step that was held up.
 - If a fault handler puts back the registers, `resume_pc` and the fault state, and retries, a block takes the very step that it would have with the guards and the memory as the handler left them. That holds inside an interrupt handler too.
 - A block's pointers move by just as many bytes as its count goes down, and no other register changes.
+
+Of sleeping:
+- Until some interrupt's time has come, a sleeping processor changes nothing but its cycle count.
+- Once any has come, it goes on just as if it were awake. So waking takes no cycles, changes no register, byte or guard, and uses up no interrupt.
+- A run only stops as `:asleep` if the processor is, and no interrupt is waiting. No step but a `:wait` puts it to sleep.
 
 Of saving and restoring:
 - `waiting_times` gives each interrupt that's waiting, as often as it's waiting, earliest first.
@@ -297,14 +313,14 @@ And around a run:
 - `protect` gives just its own bytes their protection, `set_guard` gives just its own page its guard, and `write` changes just its own bytes. Each fails only if it goes past the end, and then changes nothing. The regions always match the calls of `protect`, whatever the guards.
 - `memory.first_refused` finds the nearest byte that the protection or a guard refuses, even where the addresses wrap.
 - A run always ends, though without `until` that may take 2^63 cycles. It never pauses early, and never takes the cycle count more than 3 past its limit.
-- No program can make the emulator index out of range or overflow. The counts of cycles and interrupts are the exceptions: they're checked as it runs, and panic at 2^63. A caller that passes an argument outside its type, or one register twice to `move` and the like, is stopped by a check too.
+- No program can make a run panic, index out of range or overflow, even at the last cycle. A caller that passes an argument outside its type, or one register twice to `move` and the like, is stopped by a check.
 
-The proofs are about calls that return, so they say nothing of one that panics in those ways or runs out of memory. They take Stet's compiler and standard library to be right.
+The proofs are about calls that return, so they say nothing of one that panics in that way or runs out of memory. They take Stet's compiler and standard library to be right.
 
 ## What's only tested
-- That the definition, and the opcodes and fields that `decode` gives it, are what this page says. Worked examples check the emulator, and so does a separate model that reads the bytes for itself (tests/model.tests). Random programs are compared with that, under a host that interrupts, pauses, adds and removes protection, and edits the memory and the registers. So are programs that guard pages and handle their faults, and instructions with a protected or guarded byte at each edge of what they use.
+- That the definition, and the opcodes and fields that `decode` gives it, are what this page says. Worked examples check the emulator, and so does a separate model that reads the bytes for itself (tests/model.tests). Random programs are compared with that, under a host that interrupts, pauses, adds and removes protection, and edits the memory and the registers. So are programs that sleep, programs that guard pages and handle their faults, and instructions with a protected or guarded byte at each edge of what they use.
 - That a whole block's result survives a handler that saves registers in memory, one that switches tasks, or a pager.
 - That the example of saving carries every part through plain numbers and back. Random programs are also restored that way before each run, and compared with the model.
 - That the tight loop does the usual work itself (machine.tests). Nothing is proved about speed.
 
-test/largest.sh runs each block instruction around a full 4 GiB memory, test/protection.sh checks that `protect` stays quick with a million ranges, test/paging.sh pages in 1 GiB and 4 GiB, test/saving.sh reads and restores a million waiting interrupts, and test/records.sh checks the final state of bench/records.stet, with and without AVX-512.
+test/largest.sh runs each block instruction around a full 4 GiB memory, test/protection.sh checks that `protect` stays quick with a million ranges, test/paging.sh pages in 1 GiB and 4 GiB, test/saving.sh reads and restores a million waiting interrupts, test/sleeping.sh times a million sleeps, and test/records.sh checks the final state of bench/records.stet, with and without AVX-512.
