@@ -278,7 +278,7 @@ These times are from one core of a shared Xeon with AVX-512, and vary by half fr
 | Moves of 16 bytes each | 0.7 ms, or three times that if their 4 KiB pages have protected bytes |
 | A copy loop of ordinary instructions | 5 ms |
 
-A call of `run` costs 20 to 30 ns. A sleep of any length costs about 50 ns, with the interrupt that ends it (bench/sleeping.stet). Protecting a page or less takes about a microsecond, even among a million ranges and in any order. Besides the memory and the waiting interrupts, a machine keeps one byte for each 4 KiB page, another for each up to the last that's been guarded, and about 32 to 64 bytes for each range of one protection. A program pages in 1 GiB, with 262,143 faults, in under a second (bench/paging.stet). `first_refused` looks at each page up to the last that's been guarded, which takes about 2 ms for 4 GiB.
+A call of `run` costs 20 to 30 ns. A sleep of any length costs 25 to 50 ns, with the interrupt that ends it (bench/sleeping.stet). Protecting a page or less takes about a microsecond, even among a million ranges and in any order. Besides the memory and the waiting interrupts, a machine keeps one byte for each 4 KiB page, another for each up to the last that's been guarded, and about 32 to 64 bytes for each range of one protection. A program pages in 1 GiB, with 262,143 faults, in under a second (bench/paging.stet). `first_refused` looks at each page up to the last that's been guarded, which takes about 2 ms for 4 GiB.
 
 ## What's proved
 definition.stet gives the processor above one step and one byte at a time. **Every run ends just as that definition's does,** with the same halt, pause, fault or sleep, and the same registers, fault state, memory, guards, cycles and interrupts taken and waiting. That's for any program, protection, guards, interrupt times and limit, whatever the host did between runs, in both the tight loop and the general step. So:
