@@ -293,14 +293,17 @@ The emulator would share a mistake in the definition, so these are proved too, m
 - A `:protected` fault that stops a run never names a byte that's allowed for that use.
 - Every interrupt is either counted as taken or still waiting, and none is taken early, however many faults are handled.
 - Pausing a run at any cycle, even in a fault handler or a sleep, and continuing it changes nothing.
-- If a handler puts back the registers, the memory and `resume_pc`, a block resumes with the very step that was held up.
-- If a fault handler puts back the registers, `resume_pc` and the fault state, and retries, a block takes the very step that it would have with the guards and the memory as the handler left them. That holds inside an interrupt handler too.
 - A block's pointers move by just as many bytes as its count goes down, and no other register changes.
 
+Of a handler that ends with the registers, `resume_pc` and the fault state as it found them, and with interrupts still disabled:
+- After `:resume`, a block takes the very step that the interrupt held up, if the memory and the guards are as they were too.
+- After `:retry`, a block tries the step that faulted again, with the memory and the guards as the handler left them. That holds inside an interrupt handler too.
+
 Of sleeping:
-- Until some interrupt's time has come, a sleeping processor changes nothing but its cycle count.
-- Once any has come, it goes on just as if it were awake. So waking takes no cycles, changes no register, byte or guard, and uses up no interrupt.
-- A run only stops as `:asleep` if the processor is, and no interrupt is waiting. No step but a `:wait` puts it to sleep.
+- While the processor sleeps until a waiting interrupt's time, nothing changes but its cycle count.
+- Once an interrupt's time has come, the processor goes on just as if it were awake. So waking takes no cycles, changes no register, byte or guard, and uses up no interrupt.
+- If a run returns `:asleep`, the processor is asleep and no interrupt is waiting.
+- No step but a `:wait` puts the processor to sleep.
 
 Of saving and restoring:
 - `waiting_times` gives each interrupt that's waiting, as often as it's waiting, earliest first.
@@ -313,12 +316,12 @@ And around a run:
 - `protect` gives just its own bytes their protection, `set_guard` gives just its own page its guard, and `write` changes just its own bytes. Each fails only if it goes past the end, and then changes nothing. The regions always match the calls of `protect`, whatever the guards.
 - `memory.first_refused` finds the nearest byte that the protection or a guard refuses, even where the addresses wrap.
 - A run always ends, though without `until` that may take 2^63 cycles. It never pauses early, and never takes the cycle count more than 3 past its limit.
-- No program can make a run panic, index out of range or overflow, even at the last cycle. A caller that passes an argument outside its type, or one register twice to `move` and the like, is stopped by a check.
+- No program can make a run panic, index out of range or overflow, even at the last cycle. A caller that passes an argument outside its type, or one register twice to `move` and the like, gets a panic.
 
 The proofs are about calls that return, so they say nothing of one that panics in that way or runs out of memory. They take Stet's compiler and standard library to be right.
 
 ## What's only tested
-- That the definition, and the opcodes and fields that `decode` gives it, are what this page says. Worked examples check the emulator, and so does a separate model that reads the bytes for itself (tests/model.tests). Random programs are compared with that, under a host that interrupts, pauses, adds and removes protection, and edits the memory and the registers. So are programs that sleep, programs that guard pages and handle their faults, and instructions with a protected or guarded byte at each edge of what they use.
+- That the definition, and the opcodes and fields that `decode` gives it, are what this page says. That includes what `:wait` itself does, and that a sleep with no interrupt waiting stops the run at once. Worked examples check the emulator, and so does a separate model that reads the bytes for itself (tests/model.tests). Random programs are compared with that, under a host that interrupts, pauses, adds and removes protection, and edits the memory and the registers. So are programs that sleep, programs that guard pages and handle their faults, and instructions with a protected or guarded byte at each edge of what they use.
 - That a whole block's result survives a handler that saves registers in memory, one that switches tasks, or a pager.
 - That the example of saving carries every part through plain numbers and back. Random programs are also restored that way before each run, and compared with the model.
 - That the tight loop does the usual work itself (machine.tests). Nothing is proved about speed.
