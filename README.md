@@ -250,10 +250,15 @@ const task: List<Instruction> = [
   :halt,
 ]
 
-fn main() {
-  program = assemble([:jump(i32(1 + pager.size))]) + assemble(pager) + assemble(task)
+fn with_pager(instructions: [Instruction]) -> Machine {
+  program = assemble([:jump(i32(1 + pager.size))]) + assemble(pager) + assemble(instructions)
   var machine = Machine.new(program, 65_536)
   machine.memory.bytes()[4096..].fill(0xff)  // What an earlier program left behind.
+  machine
+}
+
+fn main() {
+  var machine = with_pager(task)
   stop = machine.run()
 
   // Prints "halted after paging in 5 pages, with 20480 bytes cleared".
