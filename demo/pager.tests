@@ -1,4 +1,5 @@
-import blockcore { Cycle }
+import blockcore { Access, Cycle, Use }
+import random { Rng }
 import system { FakeLog, FakeStdout }
 
 test "the example prints what it says" {
@@ -81,4 +82,103 @@ test "the pager gives up on a fault in the first page" {
   expect machine.cpu.fault.is_handling and machine.memory.guard_at(0) == :read_only
   expect machine.cpu.get(:r15) == 0
   expect machine.memory.bytes() == with_pager(setup + store).memory.bytes()
+}
+
+// What a task may do. A fill writes `fill_size` sevens, so it can cross into the next page.
+type Action = load(Int) | store(Int) | fill(Int) | guard(Int, Access) | enable | disable
+
+const fill_size = 200
+
+fn Action.instructions(self) -> List<Instruction> {
+  match self {
+    :load(address) => [:load(:byte, :r2, :r0, i32(address))]
+    :store(address) => [:set(:r2, 9), :store(:byte, :r2, :r0, i32(address))]
+    :fill(address) => [
+      :set(:r1, u32(address)),
+      :set(:r2, 7),
+      :set(:r3, fill_size),
+      pad(:r1, :r2, :r3),
+    ]
+    :guard(address, access) => [
+      :set(:r1, u32(address)),
+      :set(:r2, u32(Int(access))),
+      :guard(:r1, :r2),
+    ]
+    :enable => [:enable_interrupts]
+    :disable => [:disable_interrupts]
+  }
+}
+
+// The memory as a task should find it. Interrupts have no part in this.
+data Model { bytes: List<u8>, guards: List<Access>, cleared: Set<Int> = Set() }
+
+data GaveUp {}
+
+fn Model.touch(edit self, address: Int, use: Use) {
+  if address >= @bytes.size { fail GaveUp {} }
+  page = address / 4096
+  if @guards[page].allows(use) { return }
+  if page == 0 or @cleared.has(page) { fail GaveUp {} }
+  @bytes[4096 * page..4096 * (page + 1)].fill(0)
+  @guards[page] = :read_write
+  @cleared.add(page)
+}
+
+fn Model.write(edit self, address: Int, value: u8) {
+  @touch(address, :write)
+  @bytes[address] = value
+}
+
+fn Model.run(edit self, actions: [Action]) {
+  for action in actions {
+    match action {
+      :load(address) => @touch(address, :read)
+      :store(address) => @write(address, 9)
+      :fill(start) => for address in start..start + fill_size { @write(address, 7) }
+      :guard(address, access) => {
+        if address >= @bytes.size { fail GaveUp {} }
+        @guards[address / 4096] = access
+      }
+      :enable | :disable => {}
+    }
+  }
+}
+
+// As the pager assumes, the task doesn't write over the program, or shut the page that it's in.
+fn random_action(pages: [Int], edit rng: Rng) -> Action {
+  page = pages[rng.below(pages.size)]
+  address = 4096 * page + [if page == 0 { 2048 } else { 0 }, 3000, 4000, 4095][rng.below(4)]
+  match rng.below(9) {
+    0 | 1 => :load(address)
+    2 | 3 => :store(address)
+    4 | 5 => :fill(address)
+    6 => :guard(address, Access.all[if page == 0 { 1 + rng.below(2) } else { rng.below(3) }])
+    7 => :enable
+    else => :disable
+  }
+}
+
+test "any task finds a page cleared on its first fault and never again, whenever interrupts come" {
+  var rng = random.new(each(0..1000))
+
+  // With only a few pages, a task often comes back to one. Page 16 is past the memory's end.
+  pages = List.filled_by(1 + rng.below(12), _ => rng.below(17))
+  actions = List.filled_by(rng.below(30), _ => random_action(pages, edit rng))
+  times = List.filled_by(rng.below(20), _ => Cycle(rng.below([100, 5000, 50_000][rng.below(3)])))
+  start = if rng.below(2) == 0 { enable + setup } else { setup }
+  instructions = start + actions.flat_map(action => action.instructions()) + [:halt]
+
+  var model = Model {
+    bytes: with_pager(instructions).memory.bytes(),
+    guards: [Access.read_write] + List.filled(15, Access.no_access),
+  }
+
+  var gave_up = false
+  model.run(actions) catch _ { gave_up = true }
+
+  machine = halted(instructions, times)
+  expect machine.cpu.fault.is_handling == gave_up
+  expect machine.cpu.get(:r15) == model.cleared.size
+  expect machine.memory.bytes() == model.bytes
+  for page, guard in model.guards { expect machine.memory.guard_at(u32(4096 * page)) == guard }
 }
