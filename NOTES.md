@@ -18,6 +18,7 @@
 12. Handling faults loses no interrupt, and pausing or restoring anywhere in it changes nothing.
 13. A sleeping program runs nothing until an interrupt's time has come, and then wakes at once.
 14. Sleeping and waking change no register, byte or guard, and use up no interrupt.
+15. The example pager never clears its first page, or any page twice, whenever interrupts come.
 
 ## Other rules
 - An interrupt that's due on the cycle of a halt or a fault is taken first. Later ones stay in the queue.

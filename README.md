@@ -214,22 +214,32 @@ A fault stops the run if there's no fault handler, if one is already being handl
 The registers, the memory and `resume_pc` stay as they were, so an interrupt handler can fault too. An interrupt that's due still comes first. Handling lasts until `:retry`, even if the handler enables interrupts. Every instruction works in or out of a handler.
 
 ### A pager
-This one, which is also demo/pager.stet, clears each page when it's first used. The move faults five times, and goes on each time from where it was.
+This one, which is also demo/pager.stet, clears each page when it's first used. The move faults five times, and goes on each time from where it was. An interrupt just returns to the task.
+
+It clears a page once at most, and never the first. On a fault in the first page, or in one that it has already cleared, it gives up and halts, as it does for a bad pointer, and leaves that page's data and guard alone. `cpu.fault.is_handling` is then true, which tells its halt from the task's own.
 
 ```stet
 import local/blockcore { Instruction, Machine, assemble, move, pad }
 
 // The task leaves it r10 and up, so it has no registers to put back. Both keep 0 in r0.
+// r14 has a bit for each page that's been cleared, and r15 counts them.
 const pager: List<Instruction> = [
   :fault_info(:r10, :r11),
   :set(:r12, 4),
-  :branch(:not_below, :r10, :r12, 10),  // Give up on a misaligned or illegal instruction,
+  :branch(:not_below, :r10, :r12, 17),  // Give up on a misaligned or illegal instruction,
   :set(:r12, 65_536),
-  :branch(:not_below, :r11, :r12, 8),  // or on a pointer past the end of the memory.
-  :set(:r12, 0xffff_f000),
-  :compute(:bit_and, :r11, :r11, :r12),
+  :branch(:not_below, :r11, :r12, 15),  // on a pointer past the end of the memory,
+  :set(:r12, 12),
+  :compute(:shift_right, :r10, :r11, :r12),
+  :branch(:equal, :r10, :r0, 12),  // on the first page,
+  :set(:r13, 1),
+  :compute(:shift_left, :r13, :r13, :r10),
+  :compute(:bit_and, :r11, :r13, :r14),
+  :branch(:not_equal, :r11, :r0, 8),    // or on one that's been cleared already.
+  :compute(:bit_or, :r14, :r14, :r13),  // Otherwise mark the page,
+  :compute(:shift_left, :r11, :r10, :r12),
   :set(:r12, 4096),
-  :guard(:r11, :r12),                      // Open the page, since anything above 1 is read-write,
+  :guard(:r11, :r12),                      // open it, since anything above 1 is read-write,
   pad(to: :r11, value: :r0, count: :r12),  // clear it,
   :add_constant(:r15, :r15, 1),            // and count it.
   :retry,
@@ -237,7 +247,7 @@ const pager: List<Instruction> = [
 ]
 
 const task: List<Instruction> = [
-  :set(:r1, 8),
+  :set(:r1, 16),
   :on_fault(:r1),
   :set(:r1, 61_440),
   :guard(:r1, :r0),  // Shut every page but the first.
@@ -251,7 +261,9 @@ const task: List<Instruction> = [
 ]
 
 fn with_pager(instructions: [Instruction]) -> Machine {
-  program = assemble([:jump(i32(1 + pager.size))]) + assemble(pager) + assemble(instructions)
+  // An interrupt goes to address 8, where it just returns. The pager follows, at 16.
+  program =
+    assemble([:jump(i32(2 + pager.size)), :resume]) + assemble(pager) + assemble(instructions)
   var machine = Machine.new(program, 65_536)
   machine.memory.bytes()[4096..].fill(0xff)  // What an earlier program left behind.
   machine
@@ -268,6 +280,12 @@ fn main() {
   )
 }
 ```
+
+It can't know what the other pages hold, so **it takes them as unused, even if the host loaded or guarded them,** or the task filled them while they were open. The first fault in one wipes it. It also assumes that:
+- The memory has 65,536 bytes, and the host protects none of them. If you change that size, keep to whole pages, and to the 32 that r14 has bits for.
+- The whole program fits in the first page, and the task never shuts that page. The pager couldn't be fetched then, so the run would stop with that fault.
+- r0, r14 and r15 start at 0, and the task changes neither r0 nor r10 and up. A fault may change any of r10 to r15.
+- The task makes address 16 its fault handler before it uses a shut page, and never writes over the pager or the `:resume` at address 8, or jumps to them.
 
 ## Speed
 Nearly everything runs in one tight loop (sprint.stet), which handles blocks in rows of 64 bytes (rows.stet). It leaves the awkward steps to a general one (machine.stet, blocks.stet and bulk.stet): those that might fault, the five instructions for guards and faults, `:wait`, and blocks that reach an end of the memory, their own table or their own instruction.
@@ -328,6 +346,7 @@ The proofs are about calls that return, so they say nothing of one that panics i
 ## What's only tested
 - That the definition, and the opcodes and fields that `decode` gives it, are what this page says. That includes what `:wait` itself does, and that a sleep with no interrupt waiting stops the run at once. Worked examples check the emulator, and so does a separate model that reads the bytes for itself (tests/model.tests). Random programs are compared with that, under a host that interrupts, pauses, adds and removes protection, and edits the memory and the registers. So are programs that sleep, programs that guard pages and handle their faults, and instructions with a protected or guarded byte at each edge of what they use.
 - That a whole block's result survives a handler that saves registers in memory, one that switches tasks, or a pager.
+- That the example pager never clears the first page, or any page twice, whenever interrupts come. Random tasks are compared with a model of what they should find (demo/pager.tests).
 - That the example of saving carries every part through plain numbers and back. Random programs are also restored that way before each run, and compared with the model.
 - That the tight loop does the usual work itself (machine.tests). Nothing is proved about speed.
 

@@ -84,6 +84,13 @@ test "the pager gives up on a fault in the first page" {
   expect machine.memory.bytes() == with_pager(setup + store).memory.bytes()
 }
 
+test "shutting the first page shuts the pager out, so the run faults with nothing cleared" {
+  instructions = setup + [:guard(:r0, :r0), :halt]
+  var machine = with_pager(instructions)
+  expect machine.run(until: 1000) == :faulted(:protected(:fetch, 16))
+  expect machine.memory.bytes() == with_pager(instructions).memory.bytes()
+}
+
 // What a task may do. A fill writes `fill_size` sevens, so it can cross into the next page.
 type Action = load(Int) | store(Int) | fill(Int) | guard(Int, Access) | enable | disable
 
