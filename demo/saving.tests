@@ -1,4 +1,3 @@
-import blockcore { OutOfRange }
 import system { FakeLog, FakeStdout }
 
 test "the example prints what it says" {
@@ -15,13 +14,13 @@ fn with_region(address: Int, size: Int, access: Int) -> Save {
 
 test "a damaged region is refused" {
   save = each(
-    with_region(each(-1, 1 << 32), 1, 0),
+    with_region(each(-1, 1 << 32), each(1, 16), 0),
     with_region(0, each(-1, Int.max_value()), 0),
-    with_region(0, 1, each(-1, 3)),
+    with_region(0, each(1, 16), each(-1, 3)),
   )
 
   expect put_together(save) fails DamagedMemory {}
-  expect put_together(with_region(15, 2, 0)) fails OutOfRange { .. }
+  expect put_together(with_region(15, 2, 0)) fails DamagedMemory {}
 }
 
 fn with_guard(page: Int, guard: Int) -> Save {
@@ -31,5 +30,57 @@ fn with_guard(page: Int, guard: Int) -> Save {
 test "a damaged guard is refused" {
   save = each(with_guard(each(-1, 1 << 32), 0), with_guard(0, each(-1, 3)))
   expect put_together(save) fails DamagedMemory {}
-  expect put_together(with_guard(16, 0)) fails OutOfRange { .. }
+  expect put_together(with_guard(16, 0)) fails DamagedMemory {}
+}
+
+// The save that `main` makes.
+fn example_save() -> Save {
+  var machine = Machine.new(assemble([move(to: :r1, from: :r2, count: :r3), :halt]), 8192)
+  machine.cpu.registers[1..4].copy_from([5000, 1000, 3000])
+  machine.memory.protect(6000, 100, :read_only)
+  machine.interrupt_at(9000)
+  _ = machine.run(until: 500)
+  take_apart(machine)
+}
+
+test "a whole save keeps its protection" {
+  save = example_save()
+  expect save.regions == [(0, 6000, 2), (6000, 100, 1), (6100, 2092, 2)]
+  expect save.guards == [(0, 2), (4096, 2)]
+
+  var machine = put_together(save)
+  expect machine.run() == :faulted(:protected(:write, 6000)) and machine.cycles == 2000
+}
+
+test "a save is refused unless its regions are whole" {
+  save = example_save()
+  [first, second, last] = save.regions else panic("the example has three regions")
+  regions: List<(Int, Int, Int)> = each(
+    [first],
+    [],
+    [first, last],
+    [first, second, second, last],
+    [first, last, second],
+    [first, (6000, 0, 2), second, last],
+    [first, second, (6100, 2093, 2)],
+  )
+
+  expect put_together(Save { ..save, regions }) fails DamagedMemory {}
+}
+
+test "a save is refused if its bytes are cut short" {
+  var save = example_save()
+  save.bytes.truncate(8000)
+  expect put_together(save) fails DamagedMemory {}
+}
+
+test "a save is refused unless its guards are whole" {
+  pages: List<Int> = each([0], [], [0, 0], [0, 0, 4096], [0, 4097], [0, 4096, 8192])
+  save = Save { ..example_save(), guards: pages.map(page => (page, 2)) }
+  expect put_together(save) fails DamagedMemory {}
+}
+
+test "the save of a memory that's empty or ends near a page's edge is accepted" {
+  save = take_apart(Machine.new([], each(0, 1, 4096, 4097)))
+  expect take_apart(put_together(save)) == save
 }
