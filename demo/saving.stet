@@ -52,6 +52,17 @@ pub fn take_apart(machine: Machine) -> Save {
 
 // A save may be damaged, so this converts its numbers with `of` and `get`, which can't panic.
 pub fn put_together(save: Save) -> Machine {
+  claim never panics
+
+  // It makes up no byte's protection, and no page's guard.
+  claim if succeeds {
+    every at, access in result.memory.protection() { save.gives_byte(at, access) }
+  }
+
+  claim if succeeds {
+    every page, guard in result.memory.guards() { save.gives_page(page, guard) }
+  }
+
   var memory = Memory.new(MemorySize.of(save.bytes.size) else fail DamagedMemory {})
   memory.write(0, save.bytes)
   for (address, size, access) in save.regions {
@@ -72,6 +83,14 @@ pub fn put_together(save: Save) -> Machine {
   Save { registers, pc, resume_pc, interrupts_enabled, fault, is_asleep, .. } = save
   cpu = Cpu { registers, pc, resume_pc, interrupts_enabled, fault, is_asleep }
   Machine.restore(cpu, memory, save.cycles, save.interrupts_taken, save.waiting_times)
+}
+
+spec fn Save.gives_byte(self, at: Int, access: Access) -> Bool {
+  @regions.any(((address, size, code)) => address <= at < address + size and code == Int(access))
+}
+
+spec fn Save.gives_page(self, page: Int, guard: Access) -> Bool {
+  @guards.any(((address, code)) => address == page * page_size and code == Int(guard))
 }
 
 fn main() {
