@@ -19,6 +19,7 @@
 13. A sleeping program runs nothing until an interrupt's time has come, and then wakes at once.
 14. Sleeping and waking change no register, byte or guard, and use up no interrupt.
 15. The example pager never clears its first page, or any page twice, whenever interrupts come.
+16. The example saver never makes up a byte's protection or a page's guard, and no damaged save crashes it.
 
 ## Other rules
 - An interrupt that's due on the cycle of a halt or a fault is taken first. Later ones stay in the queue.
@@ -33,3 +34,4 @@
 - The host may put any 32-bit number in the cause, and `:fault_info` gives it as it is. `:retry` leaves the cause, the fault address, the fault pc and the saved flag as they are.
 - A run that has reached its limit gives `:paused` and not `:asleep`, as it does before a halt. If it pauses on the very cycle of waking, the processor wakes as the next run begins.
 - The host can wake the processor, or put it to sleep, by editing `cpu.is_asleep`. No other edit wakes it, even of pc or of the `:wait` itself.
+- The example saver accepts regions that meet and have the same access. If a save's memory and its counts or times are both damaged, the refusal is for its memory.

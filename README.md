@@ -105,7 +105,8 @@ pub fn take_apart(machine: Machine) -> Save {
   }
 }
 
-// A save may be damaged, so this converts its numbers with `of` and `get`, which can't panic.
+// A save may be damaged. Whatever its lists left out would come back open, so both have to cover
+// the whole memory, once and in order.
 pub fn put_together(save: Save) -> Machine {
   claim never panics
 
@@ -118,21 +119,24 @@ pub fn put_together(save: Save) -> Machine {
     every page, guard in result.memory.guards() { save.gives_page(page, guard) }
   }
 
-  var memory = Memory.new(MemorySize.of(save.bytes.size) else fail DamagedMemory {})
+  memory_size = MemorySize.of(save.bytes.size) else fail DamagedMemory {}
+  var memory = Memory.new(memory_size), end = 0
   memory.write(0, save.bytes)
   for (address, size, access) in save.regions {
-    memory.protect(
-      u32.of(address) else fail DamagedMemory {},
-      Size.of(size) else fail DamagedMemory {},
-      Access.all.get(access) else fail DamagedMemory {},
-    )
+    invariant every at in 0..end { save.gives_byte(at, memory.protection()[at]) }
+
+    if address != end or size < 1 or size > memory_size - end { fail DamagedMemory {} }
+    memory.protect(u32(address), size, Access.all.get(access) else fail DamagedMemory {})
+    end += size
   }
 
-  for (page, guard) in save.guards {
-    memory.set_guard(
-      u32.of(page) else fail DamagedMemory {},
-      Access.all.get(guard) else fail DamagedMemory {},
-    )
+  if end != memory_size { fail DamagedMemory {} }
+  if save.guards.size != memory_size.ceil_div(page_size) { fail DamagedMemory {} }
+  for page, (address, guard) in save.guards {
+    invariant every done in 0..page { save.gives_page(done, memory.guards()[done]) }
+
+    if address != page * page_size { fail DamagedMemory {} }
+    memory.set_guard(u32(address), Access.all.get(guard) else fail DamagedMemory {})
   }
 
   Save { registers, pc, resume_pc, interrupts_enabled, fault, is_asleep, .. } = save
@@ -162,6 +166,8 @@ fn main() {
   Console.print("cycle {restored.cycles}: {fault}, with {restored.waiting_times()} waiting")
 }
 ```
+
+The example refuses a save as `DamagedMemory` unless both of its lists are whole. The regions have to begin at 0, each hold at least one byte and begin where the last ended, and end just at the memory's end. The guards have to give each page's first address once, in order. An entry past the memory's end, or with an unknown access, gets the same refusal. **Damage that leaves a well-formed save, such as a changed byte or a missing waiting time, isn't noticed.** To catch that, give your file a checksum.
 
 A save may be damaged, so `Machine.restore` takes any numbers, and fails with a `RestoreError` for the first of these that applies. It accepts everything else, even a pc that will fault.
 
@@ -352,6 +358,7 @@ Of saving and restoring:
 - `Machine.restore` never panics, whatever the numbers. It refuses just what's in the table of errors, and names the first part that's wrong. Otherwise the machine has just the parts that were given, so no waiting interrupt is lost, repeated or moved. All that's proved of a run holds for it too.
 - Up to cycle 2^62, any machine's parts are accepted, with the times in any order. The restored machine then runs just as the original does.
 - A memory that's built from another's `bytes`, `region_at` and `guard_at`, by `write`, `protect` and `set_guard`, has the same bytes, protection and guards.
+- No save can make the example's `put_together` panic. If it accepts one, each byte's protection and each page's guard is one that an entry of that save gives it.
 
 And around a run:
 - `move`, `pad`, `compare`, `search` and `translate` give the opcodes and fields in the table above.
@@ -367,6 +374,7 @@ The proofs are about calls that return, so they say nothing of one that panics i
 - That a whole block's result survives a handler that saves registers in memory, one that switches tasks, or a pager.
 - That the example pager never clears the first page, or any page twice, whenever interrupts come. Random tasks are compared with a model of what they should find (demo/pager.tests).
 - That the example of saving carries every part through plain numbers and back. Random programs are also restored that way before each run, and compared with the model.
+- That it refuses as damaged memory just the saves that are described above. Saves with random damage are checked against a plain version of that rule (demo/saving.tests).
 - That the tight loop does the usual work itself (machine.tests). Nothing is proved about speed.
 
 test/largest.sh runs each block instruction around a full 4 GiB memory, test/protection.sh checks that `protect` stays quick with a million ranges, test/paging.sh pages in 1 GiB and 4 GiB, test/saving.sh reads and restores a million waiting interrupts, test/sleeping.sh times a million sleeps, and test/records.sh checks the final state of bench/records.stet, with and without AVX-512.

@@ -50,7 +50,8 @@ pub fn take_apart(machine: Machine) -> Save {
   }
 }
 
-// A save may be damaged, so this converts its numbers with `of` and `get`, which can't panic.
+// A save may be damaged. Whatever its lists left out would come back open, so both have to cover
+// the whole memory, once and in order.
 pub fn put_together(save: Save) -> Machine {
   claim never panics
 
@@ -63,21 +64,24 @@ pub fn put_together(save: Save) -> Machine {
     every page, guard in result.memory.guards() { save.gives_page(page, guard) }
   }
 
-  var memory = Memory.new(MemorySize.of(save.bytes.size) else fail DamagedMemory {})
+  memory_size = MemorySize.of(save.bytes.size) else fail DamagedMemory {}
+  var memory = Memory.new(memory_size), end = 0
   memory.write(0, save.bytes)
   for (address, size, access) in save.regions {
-    memory.protect(
-      u32.of(address) else fail DamagedMemory {},
-      Size.of(size) else fail DamagedMemory {},
-      Access.all.get(access) else fail DamagedMemory {},
-    )
+    invariant every at in 0..end { save.gives_byte(at, memory.protection()[at]) }
+
+    if address != end or size < 1 or size > memory_size - end { fail DamagedMemory {} }
+    memory.protect(u32(address), size, Access.all.get(access) else fail DamagedMemory {})
+    end += size
   }
 
-  for (page, guard) in save.guards {
-    memory.set_guard(
-      u32.of(page) else fail DamagedMemory {},
-      Access.all.get(guard) else fail DamagedMemory {},
-    )
+  if end != memory_size { fail DamagedMemory {} }
+  if save.guards.size != memory_size.ceil_div(page_size) { fail DamagedMemory {} }
+  for page, (address, guard) in save.guards {
+    invariant every done in 0..page { save.gives_page(done, memory.guards()[done]) }
+
+    if address != page * page_size { fail DamagedMemory {} }
+    memory.set_guard(u32(address), Access.all.get(guard) else fail DamagedMemory {})
   }
 
   Save { registers, pc, resume_pc, interrupts_enabled, fault, is_asleep, .. } = save

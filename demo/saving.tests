@@ -1,3 +1,4 @@
+import random { Rng }
 import system { FakeLog, FakeStdout }
 
 test "the example prints what it says" {
@@ -83,4 +84,76 @@ test "a save is refused unless its guards are whole" {
 test "the save of a memory that's empty or ends near a page's edge is accepted" {
   save = take_apart(Machine.new([], each(0, 1, 4096, 4097)))
   expect take_apart(put_together(save)) == save
+}
+
+// A damaged file may have lost, repeated or moved any entries.
+fn jumble<T: Copy + Owned>(edit entries: List<T>, edit rng: Rng) {
+  if entries.is_empty() { return }
+  (a, b) = (rng.below(entries.size), rng.below(entries.size))
+  match rng.below(4) {
+    0 => entries.truncate(a)
+    1 => _ = entries.remove(a)
+    2 => entries.insert(b, entries[a])
+    else => entries.swap(a, b)
+  }
+}
+
+fn garbled(number: Int, edit rng: Rng) -> Int {
+  if rng.below(8) > 0 { return number }
+  choices = [number - 1, number + 1, number + (1 << 32), 0, Int.min_value(), Int.max_value()]
+  choices[rng.below(choices.size)]
+}
+
+// The entries name every byte and every page, once and in order.
+fn is_whole(save: Save) -> Bool {
+  var named = List<Int>()
+  for (address, size, access) in save.regions {
+    if not (0 <= address <= 9000 and 1 <= size <= 9000 and 0 <= access <= 2) { return false }
+    for at in address..address + size { named.push(at) }
+  }
+
+  addresses = List.filled_by(save.bytes.size, at => at)
+  named == addresses
+    and save.guards.map(((address, _)) => address) == addresses.filter(at => at % 4096 == 0)
+    and save.guards.all(((_, guard)) => 0 <= guard <= 2)
+}
+
+test "a save with random damage is accepted just if both lists are still whole" {
+  var rng = random.new(each(0..2000))
+  size = [1, 2, 5, 4096, 4097, 9000][rng.below(6)]
+  var machine = Machine.new([], size)
+  for _ in 0..rng.below(4) {
+    address = rng.below(size)
+    machine.memory.protect(u32(address), 1 + rng.below(size - address), Access.all[rng.below(3)])
+    machine.memory.set_guard(u32(address), Access.all[rng.below(3)])
+  }
+
+  var save = take_apart(machine)
+  match rng.below(4) {
+    0 => jumble(edit save.regions, edit rng)
+    1 => jumble(edit save.guards, edit rng)
+    2 => for edit entry in save.regions {
+      entry = (garbled(entry.0, edit rng), garbled(entry.1, edit rng), garbled(entry.2, edit rng))
+    }
+    else => for edit entry in save.guards {
+      entry = (garbled(entry.0, edit rng), garbled(entry.1, edit rng))
+    }
+  }
+
+  if is_whole(save) {
+    expect put_together(save) succeeds
+  } else {
+    expect put_together(save) fails DamagedMemory {}
+  }
+}
+
+test "regions that meet may have the same access" {
+  save = Save { ..with_region(0, 16, 1), regions: [(0, 5, 1), (5, 11, 1)] }
+  expect take_apart(put_together(save)) == with_region(0, 16, 1)
+}
+
+test "an empty memory has no entries" {
+  save = take_apart(Machine.new([], 0))
+  expect put_together(Save { ..save, regions: [(0, each(0, 1), 2)] }) fails DamagedMemory {}
+  expect put_together(Save { ..save, guards: [(0, 2)] }) fails DamagedMemory {}
 }
