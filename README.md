@@ -229,6 +229,8 @@ An interrupt that's due before the `:wait` begins comes first, as with any instr
 
 If no interrupt is waiting, the run returns `:asleep` with no more cycles counted. Running again gives the same, until you schedule one. A sleep that reaches `until` pauses at just that cycle, and the next run goes on with it, so a save has to keep `cpu.is_asleep`.
 
+**The cycle count stands still in a sleep with nothing scheduled,** whatever `until` is. So a host that runs in frames should stamp an event, such as a key press, with its own clock and not with `machine.cycles`, or the idle time is lost.
+
 A sleep can take the cycle count as far as its largest value, 2^63 - 1. An instruction, an interrupt or an entry to the fault handler whose cycles would go past that is never begun. The count just goes on to `until`, or without one to that last cycle, and the run pauses.
 
 ### Guards and fault handlers
@@ -237,6 +239,8 @@ Each 4096-byte page, including a short last one, has a guard, which starts as `:
 A fault stops the run if there's no fault handler, if one is already being handled, or if the byte that it names is in the memory and only the host's protection refuses it. Any other fault enters the handler, in one step of 4 cycles. That saves pc as the fault pc, saves the interrupt flag, disables interrupts, notes the cause and the fault address, begins handling, and jumps. The causes are 1 fetch, 2 read, 3 write, 4 misaligned and 5 illegal. The address is the one that the host would be told, or pc for an illegal instruction.
 
 The registers, the memory and `resume_pc` stay as they were, so an interrupt handler can fault too. An interrupt that's due still comes first. Handling lasts until `:retry`, even if the handler enables interrupts. Every instruction works in or out of a handler.
+
+**A fault handler that enables interrupts has to keep `resume_pc`,** since if the fault came in an interrupt handler, the next interrupt would overwrite the only way back to the task. Before enabling them, `:swap_resume` it into a register that the interrupt handler leaves alone, and before `:retry`, disable them and then swap it back.
 
 ### A pager
 This one, which is also demo/pager.stet, clears each page when it's first used. The move faults five times, and goes on each time from where it was. An interrupt just returns to the task.
@@ -327,6 +331,8 @@ These times are from one core of a shared Xeon with AVX-512, and vary by half fr
 | A copy loop of ordinary instructions | 5 ms |
 
 A call of `run` costs 20 to 30 ns. A sleep of any length costs 25 to 50 ns, with the interrupt that ends it (bench/sleeping.stet). Protecting a page or less takes about a microsecond, even among a million ranges and in any order. Besides the memory and the waiting interrupts, a machine keeps one byte for each 4 KiB page, another for each up to the last that's been guarded, and about 32 to 64 bytes for each range of one protection. A program pages in 1 GiB, with 262,143 faults, in under a second (bench/paging.stet). `first_refused` looks at each page up to the last that's been guarded, which takes about 2 ms for 4 GiB.
+
+`:guard` is slow on a page that the host's protection cuts into many ranges, since opening it may look at each. A loop that shuts and opens one page took 0.09 s for 3 million cycles, and 5.3 s with every other byte of that page read-only.
 
 ## What's proved
 definition.stet gives the processor above one step and one byte at a time. **Every run ends just as that definition's does,** with the same halt, pause, fault or sleep, and the same registers, fault state, memory, guards, cycles and interrupts taken and waiting. That's for any program, protection, guards, interrupt times and limit, whatever the host did between runs, in both the tight loop and the general step. So:

@@ -172,3 +172,28 @@ test "handling lasts through an interrupt that the fault handler lets in" {
   expect machine.cpu.resume_pc == 40
   expect machine.cpu.fault is FaultState { pc: 80, address: 8192, is_handling: true, .. }
 }
+
+test "a fault handler that keeps resume_pc can let interrupts in, inside an interrupt handler" {
+  keeping = assemble([
+    :jump(10),
+    :load(:byte, :r5, :r4, 0),  // The interrupt handler, at 8.
+    :add_constant(:r9, :r9, 1),
+    :resume,
+    :swap_resume(:r6),  // The fault handler, at 32.
+    :guard(:r4, :r4),
+    :enable_interrupts,
+    :disable_interrupts,
+    :swap_resume(:r6),
+    :retry,
+    :enable_interrupts,  // The task.
+    :wait,
+    :halt,
+  ])
+
+  var machine = Machine.new(keeping, 8192)
+  machine.cpu.set(:r4, 4096)
+  machine.memory.set_guard(4096, :no_access)
+  machine.cpu.fault.handler = 32
+  for _ in 0..2 { machine.interrupt_at(5) }
+  expect machine.run(until: 1000) == :halted and machine.cycles == 31 and machine.cpu.get(:r9) == 2
+}

@@ -64,6 +64,15 @@ test "with no interrupt, it's asleep until the host schedules one" {
   expect machine.run() == :halted and machine.cycles == end and machine.cpu.get(:r8) == 1
 }
 
+test "the count stands still with nothing scheduled, and catches up with the host's own clock" {
+  var machine = Machine.new(assemble(program[..5]) + assemble([:jump(-1)]), 4096)
+  for until in [1000, 2000, 3000] { expect machine.run(until) == :asleep and machine.cycles == 3 }
+
+  machine.interrupt_at(3000)
+  expect machine.run(until: 4000) == :asleep and machine.cycles == 3008
+  expect machine.cpu.get(:r9) == 1
+}
+
 test "nothing is fetched during a sleep" {
   var machine = sleeper([1000])
   machine.memory.protect(40, 1, :no_access)
