@@ -1,7 +1,7 @@
 # Notes
 
 ## Open questions about the spec
-- **What should happen when a sleep ends just before cycle 2^63?** The cycle count can't go past 2^63 - 1, and a program can now get there at once. Taking the interrupt "as usual" would then crash the emulator, so rule 7 wins. An instruction, an interrupt or an entry to the fault handler whose cycles don't fit is never begun. The count just goes on to the run's limit, where it pauses.
+None.
 
 ## Rules that must always hold
 1. Overlapping blocks give exactly what handling one byte at a time would, in either direction.
@@ -10,7 +10,7 @@
 4. A program never reads or changes a byte that the host's protection or its page's guard refuses, and nothing that it does changes the host's protection.
 5. Cycles are exact: an interrupt is taken at the same byte and cycle as it would be without bulk operations, and none is lost.
 6. Pausing a run and continuing it changes nothing.
-7. No program bytes can crash the emulator, or keep it running past its cycle limit.
+7. No program bytes can crash the emulator, or keep it running past its cycle limit. What doesn't fit below cycle 2^63 is never begun, and the run pauses at its limit.
 8. A machine that's restored from another's parts goes on exactly as that one would, with the same stops, registers, memory, guards, fault handling, sleep, cycles and interrupts. A cycle count above 2^62 is refused.
 9. Saving and restoring never loses, repeats or moves a waiting interrupt.
 10. No numbers in a damaged save can crash the restoring, and all that's promised of a run holds for a restored machine too.
@@ -35,3 +35,4 @@
 - A run that has reached its limit gives `:paused` and not `:asleep`, as it does before a halt. If it pauses on the very cycle of waking, the processor wakes as the next run begins.
 - The host can wake the processor, or put it to sleep, by editing `cpu.is_asleep`. No other edit wakes it, even of pc or of the `:wait` itself.
 - The example saver accepts regions that meet and have the same access. If a save's memory and its counts or times are both damaged, the refusal is for its memory.
+- A `:wait` loop spins if an interrupt is due and interrupts are disabled, since that wakes each sleep at once.

@@ -233,6 +233,8 @@ If no interrupt is waiting, the run returns `:asleep` with no more cycles counte
 
 A sleep can take the cycle count as far as its largest value, 2^63 - 1. An instruction, an interrupt or an entry to the fault handler whose cycles would go past that is never begun. The count just goes on to `until`, or without one to that last cycle, and the run pauses.
 
+**There's no interrupt time that means "never",** not even `Int.max_value()`, since a sleep goes straight there. For "never", schedule nothing. A machine at the last cycle only ever pauses, whatever you schedule, so a host that loops while it's `:paused` would never end.
+
 ### Guards and fault handlers
 Each 4096-byte page, including a short last one, has a guard, which starts as `:read_write`. A program may use a byte only if both the guard and the host's protection allow it. Setting either leaves the other alone.
 

@@ -177,6 +177,18 @@ test "an interrupt can end on the last cycle" {
   expect machine.cpu.pc == 8 and machine.interrupts_taken == 1
 }
 
+test "the largest time doesn't mean never, and a machine at the last cycle only ever pauses" {
+  var machine = sleeper([last_cycle])
+  expect machine.run() == :paused and machine.cycles == last_cycle
+
+  machine.interrupt_at(0)
+  machine.cpu.is_asleep = each(false, true)
+  machine.cpu.interrupts_enabled = each(false, true)
+  machine.cpu.pc = each(40, 48, 56)  // An addition, a halt and an illegal instruction.
+  before = take_apart(machine)
+  expect machine.run() == :paused and take_apart(machine) == before
+}
+
 test "every opcode runs up to the last cycle as it does on the model" {
   (left, has_handler, pauses) = (each(1..8), each(false, true), each(false, true))
   (pointer, count) = each((u32(200), u32(0)), (200, 5), (9000, 5))
