@@ -312,7 +312,7 @@ fn main() {
 }
 ```
 
-It can't know what the other pages hold, so **it takes them as unused, even if the host loaded or guarded them,** or the task filled them while they were open. The first fault in one wipes it. It also assumes that:
+Apart from the first page and those that it has cleared, it can't know what pages hold, so **it takes them as unused, even if the host loaded or guarded them,** or the task filled them while they were open. The first fault in one wipes it. It also assumes that:
 - The memory has 65,536 bytes, and the host protects none of them. If you change that size, keep to whole pages, and to the 32 that r14 has bits for.
 - The whole program fits in the first page, and the task never shuts that page. The pager couldn't be fetched then, so the run would stop with that fault.
 - r0, r14 and r15 start at 0, and the task changes neither r0 nor r10 and up. A fault may change any of r10 to r15.
