@@ -84,6 +84,14 @@ test "the pager gives up on a fault in the first page" {
   expect machine.memory.bytes() == with_pager(setup + store).memory.bytes()
 }
 
+test "the pager clears a page that the task jumps to, and gives up on its zeros as illegal" {
+  jump: List<Instruction> = [:set(:r1, 8192), :jump_to(:r1)]
+  machine = halted(setup + jump, [])
+  expect machine.cpu.fault.is_handling and machine.cpu.get(:r15) == 1
+  expect count_of(machine, 0) == 4096 and machine.memory.guard_at(8192) == :read_write
+  expect machine.cpu.fault.cause == 5 and machine.cpu.fault.address == 8192
+}
+
 test "shutting the first page shuts the pager out, so the run faults with nothing cleared" {
   instructions = setup + [:guard(:r0, :r0), :halt]
   var machine = with_pager(instructions)

@@ -34,6 +34,12 @@ test "a damaged guard is refused" {
   expect put_together(with_guard(16, 0)) fails DamagedMemory {}
 }
 
+test "a save is refused for its first negative time, unless its memory is damaged too" {
+  save = Save { ..take_apart(Machine.new([], 16)), waiting_times: [7, -5, -1, -9] }
+  expect put_together(save) fails :bad_waiting_time(-5)
+  expect put_together(Save { ..save, guards: [] }) fails DamagedMemory {}
+}
+
 // The save that `main` makes.
 fn example_save() -> Save {
   var machine = Machine.new(assemble([move(to: :r1, from: :r2, count: :r3), :halt]), 8192)

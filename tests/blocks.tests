@@ -39,6 +39,11 @@ test "a count of zero uses no memory" {
   expect machine.run() == :halted and machine.cycles == 1
 }
 
+test "a block that names one register twice is illegal, even with a count of zero" {
+  var machine = Machine.new([0x40, 1, 1, 3, 0, 0, 0, 0], 512)
+  expect machine.run() == :faulted(:illegal_instruction) and machine.cycles == 0
+}
+
 test "a fault leaves the first byte that wasn't moved, and the move can go on from there" {
   var machine = machine_for(move(:r1, :r2, :r3), "abcd....", [104, 100, 4])
   machine.memory.protect(106, 1, :read_only)
@@ -78,6 +83,19 @@ test "compare ends at the first bytes that differ, or with a count of 0" {
   expect machine.run() == :halted and machine.cycles == cycles and registers_of(machine) == after
 }
 
+test "compare reads its left byte before its right one, and goes on once both are open" {
+  var machine = machine_for(compare(:r1, :r2, :r3), "", [200, 100, 4])
+  hidden = [u32(202), 102]
+  for address in hidden { machine.memory.protect(address, 1, :no_access) }
+  for address in hidden {
+    expect machine.run() == :faulted(:protected(:read, address)) and machine.cycles == 4
+    expect registers_of(machine) == [202, 102, 2]
+    machine.memory.protect(address, 1, :read_write)
+  }
+
+  expect machine.run() == :halted and machine.cycles == 9
+}
+
 test "search ends at the nearest match, or with a count of 0" {
   (direction, before, after, cycles) = each(
     (blockcore.Direction.forward, [u32(100), 'c', 8], [u32(102), 'c', 6], 3),
@@ -111,6 +129,21 @@ test "translate only needs the entries that its bytes use" {
   machine.memory.write(509, "XYZ")
   expect machine.run() == :faulted(:protected(:read, 512)) and machine.cycles == 3 * (8 - count)
   expect text_of(machine) == text and registers_of(machine) == [pointer, table_start, count]
+}
+
+test "translate faults on reading an entry before it faults on writing its byte" {
+  var machine = machine_for(translate(:r1, :r2, :r3), "", [100, 200, 1])
+  machine.memory.write(100, [5])
+  machine.memory.write(205, [9])
+  machine.memory.protect(100, 1, :read_only)
+  machine.memory.protect(205, 1, :no_access)
+  expect machine.run() == :faulted(:protected(:read, 205)) and machine.cycles == 0
+
+  machine.memory.protect(205, 1, :read_write)
+  expect machine.run() == :faulted(:protected(:write, 100)) and machine.cycles == 0
+
+  machine.memory.protect(100, 1, :read_write)
+  expect machine.run() == :halted and machine.cycles == 4 and machine.memory.bytes()[100] == 9
 }
 
 test "translate sees the changes that it makes to its own table" {

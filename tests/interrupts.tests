@@ -30,6 +30,22 @@ test "an interrupt after the halt isn't taken" {
   expect outcome.stop == :halted and outcome.machine.interrupts_taken == 0
 }
 
+test "an interrupt that's due comes before a fault, and a later one stays waiting" {
+  program = assemble([
+    :jump(3),
+    :add_constant(:r9, :r9, 1),
+    :resume,
+    :enable_interrupts,
+    :load(:byte, :r1, :r0, 512),
+  ])
+
+  outcome = blockcore.run(program, [2, 9], 512)
+  machine = outcome.machine
+  expect outcome.stop == :faulted(:protected(:read, 512)) and machine.cycles == 8
+  expect machine.cpu.pc == 32 and machine.cpu.get(:r9) == 1
+  expect machine.interrupts_taken == 1 and machine.waiting_times() == [9]
+}
+
 test "an interrupt is kept while they're disabled" {
   program = with_handler([:enable_interrupts, :disable_interrupts, :jump(0)])
   var machine = blockcore.run(program, [3], 64, until: 100).machine

@@ -85,6 +85,12 @@ test "a fault changes nothing, even if part of a word could be stored" {
   expect machine.memory.bytes() == before.memory.bytes()
 }
 
+test "a word that's both misaligned and protected faults as misaligned" {
+  var machine = Machine.new(assemble([:load(:word, :r1, :r0, 102)]), 512)
+  machine.memory.protect(100, 8, :no_access)
+  expect machine.run() == :faulted(:misaligned(102)) and machine.cycles == 0
+}
+
 test "only whole, aligned, readable instructions are run" {
   (target, fault) = each(
     (u32(4), Fault.misaligned(4)),

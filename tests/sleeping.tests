@@ -1,4 +1,4 @@
-import blockcore { Cpu, Cycle, Instruction, Machine, assemble }
+import blockcore { Cpu, Cycle, Instruction, Machine, Stop, assemble, pad }
 import ../demo/saving { Save, put_together, take_apart }
 import ./pair { Pair }
 
@@ -152,6 +152,21 @@ test "the only edit that wakes the processor is of its flag" {
   expect machine.run() == :halted and machine.cycles == 3
 }
 
+test "the host can put the processor to sleep inside a block" {
+  var machine = Machine.new(assemble([pad(:r1, :r2, :r3), :halt]), 512)
+  machine.cpu.registers[1..4].copy_from([100, 7, 10])
+  var padded = copy machine.memory.bytes()
+  padded[100..110].fill(7)
+  expect machine.run(until: 4) == :paused and machine.cpu.get(:r3) == 6
+
+  machine.cpu.is_asleep = true
+  expect machine.run() == :asleep and machine.cycles == 4 and machine.cpu.get(:r3) == 6
+
+  machine.interrupt_at(50)
+  expect machine.run() == :halted and machine.cycles == 57 and machine.memory.bytes() == padded
+  expect machine.interrupts_taken == 0 and machine.waiting_times() == [50]
+}
+
 const last_cycle = Int.max_value()
 
 test "a program that wakes near the last cycle runs as usual while its cycles fit" {
@@ -175,6 +190,20 @@ test "an interrupt can end on the last cycle" {
   var machine = sleeper([last_cycle - 4])
   expect machine.run() == :paused and machine.cycles == last_cycle
   expect machine.cpu.pc == 8 and machine.interrupts_taken == 1
+}
+
+test "the fault handler is only entered if its cycles fit" {
+  (time, stop, end, pc, cause, is_handling) = each<(Int, Stop, Int, u32, u32, Bool)>(
+    (last_cycle - 5, :halted, last_cycle - 1, 16, 5, true),
+    (last_cycle - 4, :paused, last_cycle, 16, 5, true),
+    (last_cycle - 3, :paused, last_cycle, 8, 0, false),
+  )
+
+  var machine = Machine.new(assemble([:wait]) + List.filled(8, u8(0)) + assemble([:halt]), 512)
+  machine.cpu.fault.handler = 16
+  machine.interrupt_at(time)
+  expect machine.run() == stop and machine.cycles == end and machine.cpu.pc == pc
+  expect machine.cpu.fault.cause == cause and machine.cpu.fault.is_handling == is_handling
 }
 
 test "the largest time doesn't mean never, and a machine at the last cycle only ever pauses" {
