@@ -6,6 +6,7 @@ pub module
 // No program may crash the emulator, so every index and conversion has to be proved.
 must only panic explicitly
 
+import ./access
 import ./cpu
 import ./definition { Ending, Processor }
 import ./fault
@@ -13,6 +14,7 @@ import ./instructions
 import ./machine
 import ./memory
 import ./queue
+import ./regions
 
 pub type Cpu = cpu.Cpu
 pub type Cycle = queue.Cycle
@@ -22,12 +24,12 @@ pub type Machine = machine.Machine
 pub type RestoreError = machine.RestoreError
 pub type Stop = machine.Stop
 
-pub type Access = memory.Access
+pub type Access = access.Access
 pub type Memory = memory.Memory
 pub type MemorySize = memory.MemorySize
 pub type OutOfRange = memory.OutOfRange
-pub type Region = memory.Region
-pub type Use = memory.Use
+pub type Region = regions.Region
+pub type Use = access.Use
 
 // How many bytes a guard covers.
 pub const page_size = memory.page_size

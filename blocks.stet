@@ -6,13 +6,14 @@
 // or at a write to the instruction itself or its table. So only its first byte can fault, and by
 // then the registers are exact.
 
+import ./access { Access, Use, is_allowed }
 import ./bulk
 import ./cpu { Cpu }
 import ./definition { State, state_of }
 import ./effects { is_compare_end, is_moved, is_padded, is_search_end, is_translated }
 import ./fault { Fault }
 import ./instructions { Block, Direction, Register, instruction_size }
-import ./memory { Access, Memory, Use, is_allowed }
+import ./memory { Memory }
 import ./proofs/steps { leads_to }
 import ./proofs/stretches { has_entries, is_at, is_block_allowed, misses, stretch_is_steps }
 

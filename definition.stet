@@ -2,13 +2,12 @@
 // emulator is proved to match it. A step calls none of the emulator's code but `decode`, so that a
 // slip elsewhere can't be in both.
 
+import ./access { Access, Use, are_allowed, combined, is_allowed, is_first_refused, page_count }
 import ./cpu { Cpu, FaultState }
 import ./fault { Fault }
 import ./instructions { Block, Condition, Direction, Instruction, Operator, Register, decode }
 import ./machine { Stop }
-import ./memory {
-  Access, Memory, MemorySize, Use, are_allowed, combined, is_allowed, is_first_refused, page_count,
-}
+import ./memory { Memory, MemorySize }
 import ./queue { Cycle }
 
 // Everything that a step can depend on.

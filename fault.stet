@@ -1,6 +1,6 @@
 // Why an instruction couldn't go on.
 
-import ./memory { Use }
+import ./access { Use }
 
 pub type Fault =
   | protected(Use, u32)  // The byte at this address is protected, or past the end of the memory.

@@ -1,10 +1,10 @@
 // Harms that no run can do. The emulator would share any mistake in definition.stet, so these say
 // what a user relies on without going by that file's rules.
 
+import ./access { Access, is_allowed }
 import ./definition { Ending, Processor, State }
 import ./fault { Fault }
 import ./instructions { Block }
-import ./memory { Access, is_allowed }
 import ./queue { is_in_order }
 
 // A run never changes the host's protection, or a byte that this protects against writing.

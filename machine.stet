@@ -3,6 +3,7 @@
 
 part sprint
 
+import ./access { Access, Use, are_allowed, is_allowed }
 import ./blocks
 import ./cpu { Cpu }
 import ./definition { Ending, Processor, State, refusal, state_of }
@@ -12,7 +13,7 @@ import ./instructions {
   instruction_size,
 }
 import ./laws { accounts_for_interrupts, keeps_protected_bytes }
-import ./memory { Access, Memory, MemorySize, OutOfRange, Use, are_allowed, is_allowed, page_size }
+import ./memory { Memory, MemorySize, OutOfRange, page_size }
 import ./proofs/steps { keeps_flags, leads_to, one_step, steps_are_part_of_run }
 import ./proofs/stretches { is_at, is_block_allowed, is_next, is_stretch, one_more_step }
 import ./queue { Cycle, Queue, no_limit }

@@ -1,12 +1,12 @@
 // When a stretch of bytes that's handled all at once is the same as that many of the definition's
 // steps. The tight loop and the general step both rest on this.
 
+import ../access { Access, Use, are_allowed, is_allowed }
 import ../definition { State, wrap }
 import ../effects {
   is_compare_end, is_in_block, is_moved, is_padded, is_search_end, is_translated, nth_address,
 }
 import ../instructions { Block, Direction }
-import ../memory { Access, Use, are_allowed, is_allowed }
 import ./steps { join_steps, keeps_flags, leads_to, one_step }
 
 // The state once a block has passed n bytes, and has left these in the memory.
