@@ -35,11 +35,11 @@ pub fn advance(
   claim if succeeds { result.cycles > 0 }
   claim pointers_match_count(block, old cpu, cpu)
 
-  // Nothing is written outside the pointer's region, or in it unless it's writable.
-  spec region = (old memory).span_at((old cpu).get(block.pointer))
+  // Nothing is written outside the pointer's span, or in it unless it's writable.
+  spec span = (old memory).span_at((old cpu).get(block.pointer))
   claim every address, byte in (old memory).bytes() {
     memory.bytes()[address] == byte
-      or (region.access == :read_write and region.start <= address < region.end)
+      or (span.access == :read_write and span.start <= address < span.end)
   }
 
   // Each byte is paid for, and the last of them begins in time.
@@ -270,9 +270,9 @@ fn Lookup.new(memory: Memory, start: u32) -> Lookup {
     invariant every i in done..table_size { lookup.is_readable[i] }
 
     at = start +% u32(done)
-    region = memory.span_at(at)
-    size = min(table_size - done, region.end - at)
-    if region.access.allows(:read) {
+    span = memory.span_at(at)
+    size = min(table_size - done, span.end - at)
+    if span.access.allows(:read) {
       lookup.entries[done..done + size].copy_from(memory.bytes()[at..Int(at) + size])
     } else {
       lookup.is_readable[done..done + size].fill(false)
@@ -331,7 +331,7 @@ fn Cursor.next_bytes(self, memory: Memory, size: Size) -> [u8] {
   memory.bytes()[start..start + size]
 }
 
-// How many of the next bytes, up to a limit, are in the first one's region. They never wrap around.
+// How many of the next bytes, up to a limit, are in the first one's span. They never wrap around.
 fn Cursor.reach(self, memory: Memory, use: Use, limit: Size) -> Size fails Fault {
   claim fails == not is_allowed(memory.accesses(), @address, use)
   claim if fails fault { fault == :protected(use, @address) }
@@ -339,11 +339,11 @@ fn Cursor.reach(self, memory: Memory, use: Use, limit: Size) -> Size fails Fault
     min(limit, 1) <= result <= limit and @may_use(memory.accesses(), result, use)
   }
 
-  region = memory.span_at(@address)
-  if not region.access.allows(use) { fail Fault.protected(use, @address) }
+  span = memory.span_at(@address)
+  if not span.access.allows(use) { fail Fault.protected(use, @address) }
   match @direction {
-    :forward => min(limit, region.end - @address)
-    :backward => min(limit, Int(@address) + 1 - region.start)
+    :forward => min(limit, span.end - @address)
+    :backward => min(limit, Int(@address) + 1 - span.start)
   }
 }
 

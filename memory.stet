@@ -1,5 +1,8 @@
-// The processor's memory: its bytes, and what a program may do with each of them. That's whatever
-// both the host's protection of the byte and the guard of its page allow.
+// The processor's memory: its bytes, and what a program may do with each of them.
+//
+// The host gives each byte a protection, and a program or the host gives each page a guard. A
+// byte's access is the lesser of the two. A region is a longest range of one protection, and a span
+// is any range of one access.
 
 import ./access {
   Access, Use, are_allowed, combined, is_allowed, is_changed_to, is_first_refused, page_count,
@@ -10,6 +13,9 @@ pub const address_count = 1 << 32
 pub const page_size = 1 << 12
 
 pub type MemorySize = Int where 0 <= it <= address_count
+
+// The addresses from start up to but not including end, which all have the same access.
+internal data Span { start: MemorySize, end: MemorySize, access: Access }
 
 // The host named some bytes that the memory doesn't have.
 pub data OutOfRange { address: u32, size: Size, memory_size: MemorySize }
@@ -22,19 +28,23 @@ pub OutOfRange is Shown {
 
 pub type Memory {
   contents: List<u8>,
-  regions: Regions,           // The host's protection.
-  page_guards: List<Access>,  // These end with the last that was ever set, so most runs have none.
-  pages: List<Access>,        // These are only there to save looking at the regions and the guards.
+  regions: Regions,  // The host's protection.
+
+  // These end with the last that was ever set, so most runs have none.
+  page_guards: List<Access>,
+
+  // The least access of any byte in each page, which saves looking at the regions and the guards.
+  page_accesses: List<Access>,
 }
   where contents.size == regions.size
-    and pages.size == contents.size / page_size + 1
+    and page_accesses.size == contents.size / page_size + 1
     and page_guards.size <= (contents.size + page_size - 1) / page_size
-  claim every page, access in @pages {
-    is_least_access(@regions.accesses, page, @page_guards.get(page) else :read_write, access)
+  claim every page, access in @page_accesses {
+    is_least_access(@regions.protection, page, @page_guards.get(page) else :read_write, access)
   }
 
-// The access of each byte, as the calls of `protect` have left it.
-pub spec fn Memory.protection(self) -> [Access] { @regions.accesses }
+// The protection of each byte, as the calls of `protect` have left it.
+pub spec fn Memory.protection(self) -> [Access] { @regions.protection }
 
 // The guard of each page.
 pub spec fn Memory.guards(self) -> [Access] {
@@ -54,7 +64,7 @@ pub fn Memory.new(size: MemorySize) -> Memory {
     contents: List.filled(size, u8(0)),
     regions: Regions.new(size),
     page_guards: [],
-    pages: List.filled(size / page_size + 1, Access.read_write),
+    page_accesses: List.filled(size / page_size + 1, Access.read_write),
   }
 }
 
@@ -73,7 +83,7 @@ pub fn Memory.write(edit self, address: u32, data: [u8]) fails OutOfRange {
   @contents[address..end].copy_from(data)
 }
 
-// Sets the access of some bytes, which can start and end anywhere.
+// Sets the protection of some bytes, which can start and end anywhere.
 pub fn Memory.protect(edit self, address: u32, size: Size, access: Access) fails OutOfRange {
   claim fails == (address + size > @bytes().size)
   claim if fails { identical(self, old self) }
@@ -89,16 +99,17 @@ pub fn Memory.protect(edit self, address: u32, size: Size, access: Access) fails
   (first_guard, last_guard) = (@guard_at(address), @guard_at(u32(end - 1)))
   @regions.set(address, end, access)
 
-  stay_readable =
-    access != :no_access and @pages[first] != :no_access and @pages[last] != :no_access
-  @pages[first..last].fill(access)
+  stay_readable = access != :no_access
+    and @page_accesses[first] != :no_access
+    and @page_accesses[last] != :no_access
+  @page_accesses[first..last].fill(access)
   for page in first..min(last, @page_guards.size) {
-    @pages[page] = access.limited_to(@page_guards[page])
+    @page_accesses[page] = access.limited_to(@page_guards[page])
   }
 
-  @pages[first] = least_access(@regions, first, first_guard, stay_readable)
+  @page_accesses[first] = least_access(@regions, first, first_guard, stay_readable)
   if last > first {
-    @pages[last] = least_access(@regions, last, last_guard, stay_readable)
+    @page_accesses[last] = least_access(@regions, last, last_guard, stay_readable)
   }
 }
 
@@ -126,7 +137,7 @@ pub fn Memory.set_guard(edit self, address: u32, guard: Access) fails OutOfRange
   page = Int(address) / page_size
   @page_guards.grow_to(page + 1, :read_write)
   @page_guards[page] = guard
-  @pages[page] = least_access(@regions, page, guard, @pages[page] != :no_access)
+  @page_accesses[page] = least_access(@regions, page, guard, @page_accesses[page] != :no_access)
 }
 
 // Returns the guard of the page that an address is in. There's no access past the memory's end.
@@ -144,12 +155,12 @@ internal inline fn Memory.page_allows(self, address: Int, use: Use) -> Bool {
   spec start = address / page_size * page_size
   claim result == are_allowed(@accesses(), start, min(start + page_size, @contents.size), use)
 
-  @pages[address / page_size].allows(use)
+  @page_accesses[address / page_size].allows(use)
 }
 
-// Returns some bytes around an address that all give a program the same access. That's the host's
-// region, cut down to one page where there are guards, so that it takes no search of those.
-internal inline fn Memory.span_at(self, address: u32) -> Region {
+// Returns a span that an address is in. It's the host's region, cut down to one page where there
+// are guards, so that it takes no search of those.
+internal inline fn Memory.span_at(self, address: u32) -> Span {
   claim result.start <= address < result.end
   claim result.access == :no_access or result.end <= @contents.size
   claim every at in result.start..min(result.end, @contents.size) {
@@ -158,10 +169,12 @@ internal inline fn Memory.span_at(self, address: u32) -> Region {
 
   region = @regions.at(address)
   page = Int(address) / page_size
-  guard = @page_guards.get(page)
-    else return Region { ..region, start: max(region.start, @page_guards.size * page_size) }
+  guard = @page_guards.get(page) else {
+    start = max(region.start, @page_guards.size * page_size)
+    return Span { start, end: region.end, access: region.access }
+  }
 
-  Region {
+  Span {
     start: max(region.start, page * page_size),
     end: min(region.end, (page + 1) * page_size),
     access: region.access.limited_to(guard),
@@ -188,11 +201,12 @@ pub fn Memory.first_refused(self, address: u32, size: Size, use: Use) -> u32? {
 
   before_wrap = min(size, address_count - Int(address))
   after_wrap = min(size, address_count) - before_wrap
-  @find_refused(address, before_wrap, use) else @find_refused(0, after_wrap, use)
+  @first_refused_without_wrap(address, before_wrap, use)
+    else @first_refused_without_wrap(0, after_wrap, use)
 }
 
 // This goes a page at a time as far as there are guards, and from there by the regions alone.
-fn Memory.find_refused(self, address: u32, size: Size, use: Use) -> u32? {
+fn Memory.first_refused_without_wrap(self, address: u32, size: Size, use: Use) -> u32? {
   proved require address + size <= address_count
   claim is_first_refused(@accesses(), address, size, use, result)
 
@@ -227,12 +241,12 @@ fn least_access(regions: Regions, page: Size, guard: Access, is_known_readable: 
   require page * page_size < regions.size
   proved require not is_known_readable
     or are_allowed(
-      regions.accesses,
+      regions.protection,
       page * page_size,
       min((page + 1) * page_size, regions.size),
       :read,
     )
-  claim is_least_access(regions.accesses, page, guard, result)
+  claim is_least_access(regions.protection, page, guard, result)
 
   if guard == :no_access { return :no_access }
   start = u32(page * page_size)
@@ -243,8 +257,9 @@ fn least_access(regions: Regions, page: Size, guard: Access, is_known_readable: 
 }
 
 // An access allows a use just if the guard and every byte of the page do.
-spec fn is_least_access(accesses: [Access], page: Int, guard: Access, access: Access) -> Bool {
-  (start, end) = (page * page_size, min((page + 1) * page_size, accesses.size))
-  (access == :read_write) == (guard == :read_write and are_allowed(accesses, start, end, :write))
-    and (access != :no_access) == (guard != :no_access and are_allowed(accesses, start, end, :read))
+spec fn is_least_access(protection: [Access], page: Int, guard: Access, access: Access) -> Bool {
+  (start, end) = (page * page_size, min((page + 1) * page_size, protection.size))
+  (access == :read_write) == (guard == :read_write and are_allowed(protection, start, end, :write))
+    and (access != :no_access)
+      == (guard != :no_access and are_allowed(protection, start, end, :read))
 }

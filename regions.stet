@@ -11,10 +11,11 @@ pub data Region { start: MemorySize, end: MemorySize, access: Access }
 pub type Regions {
   pub readonly size: MemorySize,
   by_end: SortedMap<Int, Region>,
-  pub readonly accesses: ProofOnly<List<Access>>,  // What the regions stand for, a byte at a time.
+  // What the regions stand for, a byte at a time.
+  pub readonly protection: ProofOnly<List<Access>>,
 }
-  claim @by_end.is_valid() and @accesses.size == @size
-  claim every entry in @by_end.entries() { is_region_entry(@accesses, entry) }
+  claim @by_end.is_valid() and @protection.size == @size
+  claim every entry in @by_end.entries() { is_region_entry(@protection, entry) }
   // No region is missing.
   claim @size == 0 or @by_end.has(@size)
   claim every entry in @by_end.entries() {
@@ -23,19 +24,19 @@ pub type Regions {
 
 // Every byte may be read and written.
 pub fn Regions.new(size: MemorySize) -> Regions {
-  claim result.size == size and every access in result.accesses { access == :read_write }
+  claim result.size == size and every access in result.protection { access == :read_write }
 
   var by_end = SortedMap<Int, Region>.new()
   if size > 0 {
     _ = by_end.put(size, Region { start: 0, end: size, access: :read_write })
   }
 
-  Regions { size, by_end, accesses: proof_only(List.filled(size, Access.read_write)) }
+  Regions { size, by_end, protection: proof_only(List.filled(size, Access.read_write)) }
 }
 
 // Returns the region that an address is in. What's past the end of the memory is one region.
 pub fn Regions.at(self, address: u32) -> Region {
-  claim result.start <= address < result.end and is_region(@accesses, result)
+  claim result.start <= address < result.end and is_region(@protection, result)
   claim never panics
 
   if address >= @size {
@@ -49,14 +50,15 @@ pub fn Regions.at(self, address: u32) -> Region {
 // Returns the first of some bytes that the protection refuses, if there is one.
 pub fn Regions.first_refused(self, address: u32, size: Size, use: Use) -> u32? {
   proved require address + size <= address_count  // So no byte is looked at twice.
-  claim is_first_refused(@accesses, address, size, use, result)
+  claim is_first_refused(@protection, address, size, use, result)
 
   if size == 0 { return none }
   spec var checked: Int = address
   for entry in @onward(address) {
-    invariant address <= checked < address + size and are_allowed(@accesses, address, checked, use)
+    invariant address <= checked < address + size
+      and are_allowed(@protection, address, checked, use)
     invariant checked <= max(@size, address) and leaves_no_gap(_rest.remaining(), checked, @size)
-    invariant every later in _rest.remaining() { is_region_entry(@accesses, later) }
+    invariant every later in _rest.remaining() { is_region_entry(@protection, later) }
 
     region = entry.value
     if not region.access.allows(use) { return u32(max(region.start, address)) }
@@ -89,12 +91,12 @@ inline fn Regions.onward(self, address: u32) -> sorted.Iter<Int, Region> {
 // Gives the bytes from an address up to `end` a new protection.
 pub fn Regions.set(edit self, address: u32, end: MemorySize, access: Access) {
   require address < end <= @size
-  claim is_changed_to(old @accesses, @accesses, address, end, access)
+  claim is_changed_to(old @protection, @protection, address, end, access)
   claim never panics
 
   proof no_more_regions_than_bytes(self)  // So the map's count of them can't overflow.
 
-  // The new region joins those on either side that have its access, and cuts the others short.
+  // The new region joins those on either side that have its protection, and cuts the others short.
   below = @at(u32(max(Int(address) - 1, 0)))
   above = @at(u32(min(end, @size - 1)))
   region = Region {
@@ -103,7 +105,7 @@ pub fn Regions.set(edit self, address: u32, end: MemorySize, access: Access) {
     access,
   }
 
-  // Each other region is clear of the new one, is replaced or cut short, or has another access.
+  // Each other region is clear of the new one, is replaced or cut short, or has another protection.
   prove every entry in @by_end.entries() {
     other = entry.value
     other.end < region.start
@@ -148,17 +150,17 @@ pub fn Regions.set(edit self, address: u32, end: MemorySize, access: Access) {
     if (old @by_end).has(key) { region.start < key < region.end or @by_end.has(key) }
   }
 
-  @accesses =
-    proof_only(@accesses[..address] + List.filled(end - address, access) + @accesses[end..])
+  @protection =
+    proof_only(@protection[..address] + List.filled(end - address, access) + @protection[end..])
 
   // The regions that were put in are all longest runs.
-  prove is_longest_run(@accesses, region.start, region.end, access)
+  prove is_longest_run(@protection, region.start, region.end, access)
   prove if below.start < region.start {
-    is_longest_run(@accesses, below.start, region.start, below.access)
+    is_longest_run(@protection, below.start, region.start, below.access)
   }
 
   prove if region.end < above.end {
-    is_longest_run(@accesses, region.end, above.end, above.access)
+    is_longest_run(@protection, region.end, above.end, above.access)
   }
 }
 
@@ -185,27 +187,27 @@ fn remove_between(edit by_end: SortedMap<Int, Region>, low: Int, high: Int) {
 
 // The claims above are written in terms of these.
 
-// A region is a longest run of one access, or all that's past the end of the memory.
-pub spec fn is_region(accesses: [Access], region: Region) -> Bool {
-  is_longest_run(accesses, region.start, region.end, region.access)
-    or (region.start == accesses.size
+// A region is a longest run of one protection, or all that's past the end of the memory.
+pub spec fn is_region(protection: [Access], region: Region) -> Bool {
+  is_longest_run(protection, region.start, region.end, region.access)
+    or (region.start == protection.size
       and region.end == address_count
       and region.access == :no_access)
 }
 
-spec fn is_region_entry(accesses: [Access], entry: Entry<Int, Region>) -> Bool {
+spec fn is_region_entry(protection: [Access], entry: Entry<Int, Region>) -> Bool {
   region = entry.value
   entry.key == region.end
     and region.start < region.end
-    and is_longest_run(accesses, region.start, region.end, region.access)
+    and is_longest_run(protection, region.start, region.end, region.access)
 }
 
-// These bytes all have one access, and those on either side have another.
-spec fn is_longest_run(accesses: [Access], start: Int, end: Int, access: Access) -> Bool {
-  0 <= start <= end <= accesses.size
-    and (every address in start..end { accesses[address] == access })
-    and (start == 0 or (start < end and accesses[start - 1] != access))
-    and (end == accesses.size or accesses[end] != access)
+// These bytes all have one protection, and those on either side have another.
+spec fn is_longest_run(protection: [Access], start: Int, end: Int, access: Access) -> Bool {
+  0 <= start <= end <= protection.size
+    and (every address in start..end { protection[address] == access })
+    and (start == 0 or (start < end and protection[start - 1] != access))
+    and (end == protection.size or protection[end] != access)
 }
 
 // The first region holds the address, each begins where the last ended, and they reach the end.

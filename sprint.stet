@@ -59,9 +59,9 @@ simd fn Machine.sprint(edit self, until: Cycle) {
     pc = @cpu.pc
     if pc % instruction_size != 0 { break }
     if pc < code_start or pc >= code_end {
-      region = @memory.span_at(pc)
-      if not region.access.allows(:fetch) { break }
-      (code_start, code_end) = (region.start, region.end)
+      span = @memory.span_at(pc)
+      if not span.access.allows(:fetch) { break }
+      (code_start, code_end) = (span.start, span.end)
     }
 
     deadline = if @cpu.interrupts_enabled { min(due, until) } else { until }
@@ -414,7 +414,7 @@ inline fn check_aligned(memory: Memory, address: u32, width: Width, use: Use) fa
   end = Int(address) + width.size
   if address % width.size != 0 or end > memory.bytes().size { fail Unusual {} }
   if memory.page_allows(address, use) { return }
-  if not region_allows(memory, address, end, use) { fail Unusual {} }
+  if not span_allows(memory, address, end, use) { fail Unusual {} }
 }
 
 inline fn check_block(memory: Memory, first: u32, size: Size, direction: Direction, use: Use)
@@ -427,12 +427,12 @@ inline fn check_block(memory: Memory, first: u32, size: Size, direction: Directi
   if not rows.has_margin(memory.bytes().size, first, size, direction) { fail Unusual {} }
   start = rows.lowest(first, direction, 0, size)
   if memory.page_allows(start, use) and memory.page_allows(start + size - 1, use) { return }
-  if not region_allows(memory, u32(start), start + size, use) { fail Unusual {} }
+  if not span_allows(memory, u32(start), start + size, use) { fail Unusual {} }
 }
 
-fn region_allows(memory: Memory, start: u32, end: Int, use: Use) -> Bool {
-  region = memory.span_at(start)
-  region.access.allows(use) and end <= region.end
+fn span_allows(memory: Memory, start: u32, end: Int, use: Use) -> Bool {
+  span = memory.span_at(start)
+  span.access.allows(use) and end <= span.end
 }
 
 // The pointers moved by just as many bytes as the count went down, and no other register changed.
