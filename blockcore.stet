@@ -136,7 +136,7 @@ pub fn run(
   program: [u8],
   interrupt_times: [Cycle],
   memory_size: MemorySize,
-  until: Cycle = queue.no_limit,
+  until: Cycle = queue.last_cycle,
 ) -> Outcome fails OutOfRange {
   spec loaded = Processor.loaded(program, memory_size)
   claim fails == (program.size > memory_size)

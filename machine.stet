@@ -1,7 +1,7 @@
 // The processor: its state, and a step that can run any instruction. Most are run by the quicker
 // loop in sprint.stet.
 
-part sprint
+part last_cycles, sprint
 
 import ./access { Access, Use, are_allowed, is_allowed }
 import ./blocks
@@ -16,7 +16,7 @@ import ./laws { accounts_for_interrupts, keeps_protected_bytes }
 import ./memory { Memory, MemorySize, OutOfRange, page_size }
 import ./proofs/steps { keeps_flags, leads_to, one_step, steps_are_part_of_run }
 import ./proofs/stretches { is_at, is_block_allowed, is_next, is_stretch, one_more_step }
-import ./queue { Cycle, Queue, no_limit }
+import ./queue { Cycle, Queue, last_cycle }
 import ./rows
 
 // The second instruction, so a program with a handler begins by jumping over it.
@@ -25,11 +25,8 @@ const handler_address = 8
 const interrupt_cycles = 4
 const fault_cycles = 4
 
-// This leaves a restored machine as many cycles again before its count would overflow.
+// README.md's limit for a save. It isn't there to stop an overflow: a machine can run past it.
 const max_restored_cycles = 1 << 62
-
-// A sleep can take the count to its largest value. Any step that begins before this cycle fits.
-const safe_limit = no_limit - 3
 
 // After a halt or a fault, pc is still at that instruction. `asleep` means that no interrupt is
 // waiting to wake the processor.
@@ -142,7 +139,7 @@ pub fn Machine.waiting_times(self) -> List<Cycle> {
 // Runs until the program halts, has a fault that it can't handle or sleeps with nothing to wake it,
 // or else pauses when `until` cycles have passed since the machine started. A step that began
 // before then is finished, but a sleep isn't. Call it again to continue.
-pub fn Machine.run(edit self, until: Cycle = no_limit) -> Stop {
+pub fn Machine.run(edit self, until: Cycle = last_cycle) -> Stop {
   // It stops as the definition does, with the same registers, memory, cycles and interrupts.
   spec start = (old self).processor()
   spec expected = start.run(until)
@@ -175,8 +172,8 @@ pub fn Machine.run(edit self, until: Cycle = no_limit) -> Stop {
     decreases 2 * (until - @cycles) + Int(@cpu.is_asleep)
 
     if @cpu.is_asleep {
-      if @pending.upcoming().is_empty() { return :asleep }
-      @sleep(until)
+      wake_time = @pending.earliest() else return :asleep
+      @sleep(wake_time, until)
       continue
     }
 
@@ -188,39 +185,37 @@ pub fn Machine.run(edit self, until: Cycle = no_limit) -> Stop {
     }
 
     if @cycles >= until { break }
-    @interrupt_or_step(until) catch stop { return stop }
+    if @cycles < safe_limit {
+      @interrupt_or_step(until) catch stop { return stop }
+    } else {
+      @step_if_it_fits(until) catch stop { return stop }
+    }
   }
 
   :paused
 }
 
-// Does whatever a sprint stopped before. If the count has no room for that, a cycle passes instead.
+// Does whatever a sprint stopped before.
 fn Machine.interrupt_or_step(edit self, until: Cycle) fails Stop {
   spec start = (old self).processor()
-  proved require not @cpu.is_asleep, @cycles < until
+  proved require not @cpu.is_asleep, @cycles < until, @cycles < safe_limit
   claim if fails stop { start.next() fails stop and @processor() == start }
   claim if succeeds { @processor().run(until) == start.run(until) }
   claim if succeeds { old @cycles < @cycles < until + 4 }
 
   proof unfold start.run(until)
-  due = if @cpu.interrupts_enabled { @pending.earliest() } else { no_limit }
-  prove start.is_interrupt_due() == (due <= @cycles)
-  if due <= @cycles {
-    if not @has_room(interrupt_cycles) { return @spend(1) }
-    @pending.remove(1)
-    @enter_handler()
-    return
-  }
+  var deadline = min(until, safe_limit)
+  if @next_interrupt() is some(due) {
+    if due <= @cycles {
+      @pending.remove(1)
+      return @enter_handler()
+    }
 
-  var deadline = min(min(due, until), safe_limit)
-  if @cycles >= safe_limit {
-    if not @has_room(@step_cycles()) { return @spend(1) }
-    deadline = @cycles + 1
+    deadline = min(due, deadline)
   }
 
   has_halted = @step(deadline) catch fault {
     if not @can_handle(fault) { fail Stop.faulted(fault) }
-    if not @has_room(fault_cycles) { return @spend(1) }
     return @enter_fault_handler(fault)
   }
 
@@ -228,14 +223,21 @@ fn Machine.interrupt_or_step(edit self, until: Cycle) fails Stop {
   proof steps_are_part_of_run(start, @state(), deadline, until)
 }
 
+// When the next interrupt is due. There's none while they're disabled.
+fn Machine.next_interrupt(self) -> Cycle? {
+  claim @processor().is_interrupt_due() == (result is some(due) and due <= @cycles)
+
+  if @cpu.interrupts_enabled { @pending.earliest() } else { none }
+}
+
 // Sleeps until the earliest waiting time and wakes, unless the run's limit is reached.
-fn Machine.sleep(edit self, until: Cycle) {
+fn Machine.sleep(edit self, wake_time: Cycle, until: Cycle) {
   spec start = (old self).processor()
-  proved require @cpu.is_asleep, @pending.times().size > 0, @cycles < until
+  proved require @cpu.is_asleep, @pending.times().first() == wake_time, @cycles < until
   claim @processor().run(until) == start.run(until)
   claim old @cycles <= @cycles <= until and @cpu.is_asleep == (@cycles == until)
 
-  end = min(@pending.earliest(), until)
+  end = min(wake_time, until)
   if @cycles < end {
     @cycles = end
     proof {
@@ -247,20 +249,6 @@ fn Machine.sleep(edit self, until: Cycle) {
   if @cycles < until {
     proof laws.waking_is_immediate(@processor(), until)
     @cpu.is_asleep = false
-  }
-}
-
-fn Machine.has_room(self, cycles: Size) -> Bool { @cycles <= no_limit - cycles }
-
-// The cycles that the instruction at pc takes for a step, unless it halts or faults.
-fn Machine.step_cycles(self) -> Size {
-  claim result == @state().step_cycles()
-
-  check_access(@memory, @cpu.pc, instruction_size, :fetch) catch _ { return 1 }
-  match decode(@memory.bytes().load_le64(@cpu.pc)) {
-    some(:load(..) | :store(..)) => 2
-    some(:block(block)) if @cpu.get(block.count) > 0 => block.operation.cycles_per_byte
-    else => 1
   }
 }
 
@@ -310,7 +298,7 @@ fn Machine.enter_fault_handler(edit self, fault: Fault) {
 fn Machine.step(edit self, deadline: Cycle) -> Bool fails Fault {
   require @cycles < deadline
   proved require deadline <= safe_limit
-    or (deadline == @cycles + 1 and @cycles + @state().step_cycles() <= no_limit)
+    or (deadline == @cycles + 1 and @cycles + @state().step_cycles() <= last_cycle)
   claim @cycles == old @cycles or @cycles < deadline + 4
 
   // It takes the definition's steps, or else halts or faults as that does and changes nothing.

@@ -3,7 +3,8 @@
 // A time, in cycles since the machine started.
 pub type Cycle = Int where it >= 0
 
-pub const no_limit: Cycle = Int.max_value()
+// The largest cycle count. A sleep can really reach it, so it never stands for "no time".
+pub const last_cycle: Cycle = Int.max_value()
 
 // How many times go from the heap to the line at once.
 const refill_size = 16
@@ -87,11 +88,10 @@ pub fn Queue.upcoming(self) -> [Cycle] {
   @line[@removed..]
 }
 
-// Returns no_limit if the queue is empty.
-pub fn Queue.earliest(self) -> Cycle {
-  claim result == (@times().first() else no_limit)
+pub fn Queue.earliest(self) -> Cycle? {
+  claim result == @times().first()
 
-  @upcoming().first() else no_limit
+  @upcoming().first()
 }
 
 // Removes the first few of the upcoming times.

@@ -14,7 +14,7 @@ test "times come out in order, however they went in" (seed: u64) {
     for _ in 0..rng.below(12) {
       expect queue.list() == model
       upcoming = queue.upcoming().map(time => Int(time))
-      expect model.starts_with(upcoming) and queue.earliest() == (model.first() else no_limit)
+      expect model.starts_with(upcoming) and queue.earliest() == model.first()
       count = min(rng.below(20), upcoming.size)
       queue.remove(count)
       model.remove_range(0, count)

@@ -31,7 +31,10 @@ simd fn Machine.sprint(edit self, until: Cycle) {
   var registers: Registers = [0; 256]
   registers[..16].copy_from(@cpu.registers)
   known = @pending.upcoming().size
-  var taken: Size = 0, due = @pending.earliest()
+  var taken: Size = 0
+
+  // No interrupt is due before this cycle.
+  var due = if known > 0 { @pending.upcoming()[0] } else { until }
 
   // A sprint stops before a `:guard`, so bytes that could be run stay that way in here.
   var code_start: MemorySize = 0, code_end: MemorySize = 0
@@ -40,7 +43,7 @@ simd fn Machine.sprint(edit self, until: Cycle) {
     invariant if taken < known {
       due == @pending.times()[taken]
     } else {
-      due <= (@pending.times().get(taken) else no_limit)
+      taken == @pending.times().size or due <= @pending.times()[taken]
     }
 
     decreases until - @cycles
