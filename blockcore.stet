@@ -142,17 +142,17 @@ pub fn run(
   claim fails == (program.size > memory_size)
   claim if succeeds {
     Ending { stop: result.stop, processor: result.machine.processor() }
-      == Processor { ..loaded, pending: interrupt_times.sorted() }.run(until)
+      == Processor { ..loaded, waiting: interrupt_times.sorted() }.run(until)
   }
 
   var started = Machine.new(program, memory_size)
   for done, time in interrupt_times {
-    invariant is_permutation(started.processor().pending, interrupt_times[..done])
+    invariant is_permutation(started.processor().waiting, interrupt_times[..done])
 
     started.interrupt_at(time)
   }
 
-  prove started.processor().pending == interrupt_times.sorted()
+  prove started.processor().waiting == interrupt_times.sorted()
   stop = started.run(until)
   Outcome { stop, machine: started }
 }

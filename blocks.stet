@@ -366,7 +366,7 @@ fn Cursor.bytes_until(self, start: u32, size: u32) -> Size {
 // The state once the caller has added the cycles, and moved pc past an instruction that's finished.
 pub spec fn Progress.state(self, cpu: Cpu, memory: Memory, began: Int) -> State {
   state = state_of(cpu, memory, began + @cycles)
-  if @is_finished { state.next(0) } else { state }
+  if @is_finished { state.next_instruction(0) } else { state }
 }
 
 spec fn Stretch.steps(self) -> Int { @passed + Int(@is_found) }

@@ -49,7 +49,7 @@ pub spec fn state_of(cpu: Cpu, memory: Memory, cycles: Int) -> State {
 // A state, and the interrupts that it has taken or has yet to take.
 pub spec data Processor {
   state: State,
-  pending: List<Cycle>,  // The earliest is first.
+  waiting: List<Cycle>,  // The earliest is first.
   interrupts_taken: Int,
 }
 
@@ -77,7 +77,7 @@ pub spec fn Processor.loaded(program: [u8], memory_size: MemorySize) -> Processo
     cycles: 0,
   }
 
-  Processor { state, pending: [], interrupts_taken: 0 }
+  Processor { state, waiting: [], interrupts_taken: 0 }
 }
 
 pub spec data Ending { stop: Stop, processor: Processor }
@@ -90,7 +90,7 @@ pub spec fn Processor.run(self, until: Int) -> Ending {
   decreases @work_left(until)
 
   if @state.cycles >= until { return Ending { stop: :paused, processor: self } }
-  next = @next() catch stop { return Ending { stop, processor: self } }
+  next = @transition() catch stop { return Ending { stop, processor: self } }
   next.run(until)
 }
 
@@ -100,10 +100,10 @@ pub spec fn Processor.work_left(self, until: Int) -> Int {
 }
 
 // Sleeps for one cycle, wakes, takes an interrupt or takes a step.
-pub spec fn Processor.next(self) -> Processor fails Stop {
+pub spec fn Processor.transition(self) -> Processor fails Stop {
   if @state.is_asleep {
-    if @pending.size == 0 { fail Stop.asleep }
-    if @state.cycles < @pending[0] { return @idle(1) }
+    if @waiting.size == 0 { fail Stop.asleep }
+    if @state.cycles < @waiting[0] { return @idle(1) }
     return Processor { ..self, state: State { ..@state, is_asleep: false } }
   }
 
@@ -127,11 +127,11 @@ pub spec fn Processor.idle(self, cycles: Int) -> Processor {
 }
 
 pub spec fn Processor.is_interrupt_due(self) -> Bool {
-  @state.interrupts_enabled and @pending.size > 0 and @pending[0] <= @state.cycles
+  @state.interrupts_enabled and @waiting.size > 0 and @waiting[0] <= @state.cycles
 }
 
 pub spec fn Processor.interrupt(self) -> Processor {
-  require @pending.size > 0
+  require @waiting.size > 0
 
   Processor {
     state: State {
@@ -141,7 +141,7 @@ pub spec fn Processor.interrupt(self) -> Processor {
       interrupts_enabled: false,
       cycles: @state.cycles + 4,
     },
-    pending: @pending[1..],
+    waiting: @waiting[1..],
     interrupts_taken: @interrupts_taken + 1,
   }
 }
@@ -228,55 +228,58 @@ pub spec fn State.fetch(self) -> Instruction fails Fault {
 pub spec fn State.execute(self, instruction: Instruction) -> State fails Fault {
   match instruction {
     :halt => self
-    :enable_interrupts => State { ..@next(1), interrupts_enabled: true }
-    :disable_interrupts => State { ..@next(1), interrupts_enabled: false }
+    :enable_interrupts => State { ..@next_instruction(1), interrupts_enabled: true }
+    :disable_interrupts => State { ..@next_instruction(1), interrupts_enabled: false }
     :resume => State { ..@jump_to(@resume_pc), interrupts_enabled: true }
-    :swap_resume(a) => State { ..@set(a, @resume_pc).next(1), resume_pc: @get(a) }
-    :on_fault(a) => State { ..@next(1), fault: FaultState { ..@fault, handler: @get(a) } }
+    :swap_resume(a) => State { ..@set(a, @resume_pc).next_instruction(1), resume_pc: @get(a) }
+    :on_fault(a) => State {
+      ..@next_instruction(1),
+      fault: FaultState { ..@fault, handler: @get(a) },
+    }
     :retry => State {
       ..@jump_to(@fault.pc),
       interrupts_enabled: @fault.interrupts_were_enabled,
       fault: FaultState { ..@fault, is_handling: false },
     }
-    :fault_info(a, b) => @set(a, @fault.cause).set(b, @fault.address).next(1)
+    :fault_info(a, b) => @set(a, @fault.cause).set(b, @fault.address).next_instruction(1)
     :swap_fault(a) => State {
-      ..@set(a, @fault.pc).next(1),
+      ..@set(a, @fault.pc).next_instruction(1),
       fault: FaultState { ..@fault, pc: @get(a) },
     }
-    :guard(a, b) => @guard(@get(a), @get(b)).next(1)
-    :wait => State { ..@next(1), is_asleep: true }
-    :set(a, k) => @set(a, k).next(1)
-    :add_constant(a, b, k) => @set(a, wrap(@get(b) + k)).next(1)
-    :compute(operator, a, b, c) => @set(a, compute(operator, @get(b), @get(c))).next(1)
+    :guard(a, b) => @guard(@get(a), @get(b)).next_instruction(1)
+    :wait => State { ..@next_instruction(1), is_asleep: true }
+    :set(a, k) => @set(a, k).next_instruction(1)
+    :add_constant(a, b, k) => @set(a, wrap(@get(b) + k)).next_instruction(1)
+    :compute(operator, a, b, c) => @set(a, compute(operator, @get(b), @get(c))).next_instruction(1)
     :load(width, a, b, k) => {
       address = wrap(@get(b) + k)
-      @set(a, if width == :byte { @read(address) } else { @read_word(address) }).next(2)
+      @set(a, if width == :byte { @read(address) } else { @read_word(address) }).next_instruction(2)
     }
-    :store(:byte, a, b, k) => @write(wrap(@get(b) + k), u8.wrap(@get(a))).next(2)
-    :store(:word, a, b, k) => @write_word(wrap(@get(b) + k), @get(a)).next(2)
+    :store(:byte, a, b, k) => @write(wrap(@get(b) + k), u8.wrap(@get(a))).next_instruction(2)
+    :store(:word, a, b, k) => @write_word(wrap(@get(b) + k), @get(a)).next_instruction(2)
     :jump(k) => @jump(k)
     :call(a, k) => @set(a, wrap(@pc + 8)).jump(k)
     :jump_to(a) => @jump_to(@get(a))
     :branch(condition, a, b, k) => if holds(condition, @get(a), @get(b)) {
       @jump(k)
     } else {
-      @next(1)
+      @next_instruction(1)
     }
     :block(block) => @step_block(block)
   }
 }
 
 pub spec fn State.step_block(self, block: Block) -> State fails Fault {
-  if @get(block.count) == 0 { return @next(1) }
+  if @get(block.count) == 0 { return @next_instruction(1) }
   (a, b) = (@get(block.pointer), @get(block.operand))
   match block.operation {
     :move => @write(a, @read(b)).nudge(block.operand, block.direction).pass(block, 2)
     :pad => @write(a, u8.wrap(b)).pass(block, 1)
     :compare => {
-      if @read(a) != @read(b) { return @next(2) }
+      if @read(a) != @read(b) { return @next_instruction(2) }
       @nudge(block.operand, block.direction).pass(block, 2)
     }
-    :search => if @read(a) == u8.wrap(b) { @next(1) } else { @pass(block, 1) }
+    :search => if @read(a) == u8.wrap(b) { @next_instruction(1) } else { @pass(block, 1) }
     :translate => @write(a, @read(wrap(b + @read(a)))).pass(block, 3)
   }
 }
@@ -292,7 +295,7 @@ spec fn State.nudge(self, register: Register, direction: Direction) -> State {
 }
 
 // Goes on to the next instruction.
-pub spec fn State.next(self, cost: Int) -> State {
+pub spec fn State.next_instruction(self, cost: Int) -> State {
   State { ..self, pc: wrap(@pc + 8), cycles: @cycles + cost }
 }
 

@@ -11,7 +11,7 @@ const safe_limit = last_cycle - max(interrupt_cycles, fault_cycles) + 1
 fn Machine.step_if_it_fits(edit self, until: Cycle) fails Stop {
   spec start = (old self).processor()
   proved require not @cpu.is_asleep, safe_limit <= @cycles < until
-  claim if fails stop { start.next() fails stop and @processor() == start }
+  claim if fails stop { start.transition() fails stop and @processor() == start }
   claim if succeeds { @processor().run(until) == start.run(until) }
   claim if succeeds { old @cycles < @cycles < until + 4 }
 

@@ -14,7 +14,7 @@ pub proof fn protected_bytes_are_kept(start: Processor, until: Int) {
 
   if start.state.cycles >= until { return }
   if start.state.step_or_handle() returns state { step_obeys_guards(start.state, state) }
-  if start.next() returns next { protected_bytes_are_kept(next, until) }
+  if start.transition() returns next { protected_bytes_are_kept(next, until) }
 }
 
 pub spec fn keeps_protected_bytes(before: State, after: State) -> Bool {
@@ -47,7 +47,7 @@ pub proof fn allowed_bytes_never_fault(start: Processor, until: Int) {
   }
 
   if start.state.cycles >= until { return }
-  if start.next() returns next { allowed_bytes_never_fault(next, until) }
+  if start.transition() returns next { allowed_bytes_never_fault(next, until) }
 }
 
 // Each interrupt is either counted as taken or still waiting, and none is taken before its time.
@@ -56,15 +56,15 @@ pub proof fn no_interrupt_is_lost(start: Processor, until: Int) {
   claim accounts_for_interrupts(start, start.run(until).processor)
 
   if start.state.cycles >= until { return }
-  if start.next() returns next { no_interrupt_is_lost(next, until) }
+  if start.transition() returns next { no_interrupt_is_lost(next, until) }
 }
 
 pub spec fn accounts_for_interrupts(before: Processor, after: Processor) -> Bool {
   taken = after.interrupts_taken - before.interrupts_taken
-  0 <= taken <= before.pending.size
-    and after.pending == before.pending[taken..]
+  0 <= taken <= before.waiting.size
+    and after.waiting == before.waiting[taken..]
     and after.state.cycles >= before.state.cycles + 4 * taken
-    and every i in 0..taken { before.pending[i] + 4 <= after.state.cycles }
+    and every i in 0..taken { before.waiting[i] + 4 <= after.state.cycles }
 }
 
 // Stopping at any cycle and going on gives the same ending as not stopping.
@@ -74,7 +74,7 @@ pub proof fn pause_is_harmless(start: Processor, pause: Int, until: Int) {
   claim start.run(pause).processor.run(until) == start.run(until)
 
   if start.state.cycles >= pause { return }
-  if start.next() returns next { pause_is_harmless(next, pause, until) }
+  if start.transition() returns next { pause_is_harmless(next, pause, until) }
 }
 
 // Nothing that a run does depends on a byte that the host doesn't let it read.
@@ -86,7 +86,7 @@ pub proof fn hidden_bytes_never_show(a: Processor, b: Processor, until: Int) {
 
   if a.state.cycles >= until { return }
   step_ignores_hidden_bytes(a.state, b.state, a.state.protection)
-  if a.next() returns next_a and b.next() returns next_b {
+  if a.transition() returns next_a and b.transition() returns next_b {
     hidden_bytes_never_show(next_a, next_b, until)
   }
 }
@@ -182,7 +182,7 @@ pub proof fn block_retries_in_place(start: State, fault: Fault, handled: State, 
 // Until some interrupt's time has come, a sleeping processor changes nothing but its cycle count.
 pub proof fn sleep_only_passes_time(start: Processor, until: Int) {
   require start.state.is_asleep, start.state.cycles <= until
-  require start.pending.size > 0, every time in start.pending { until <= time }
+  require start.waiting.size > 0, every time in start.waiting { until <= time }
   decreases until - start.state.cycles
   claim start.run(until) == Ending {
     stop: :paused,
@@ -195,8 +195,8 @@ pub proof fn sleep_only_passes_time(start: Processor, until: Int) {
 // Once any interrupt's time has come, a sleeping processor goes on just as if it were awake. So
 // waking takes no cycles, changes nothing else and uses up no interrupt.
 pub proof fn waking_is_immediate(start: Processor, until: Int) {
-  require start.state.cycles < until, is_in_order(start.pending)
-  require any time in start.pending { time <= start.state.cycles }
+  require start.state.cycles < until, is_in_order(start.waiting)
+  require any time in start.waiting { time <= start.state.cycles }
   claim start.run(until)
     == Processor { ..start, state: State { ..start.state, is_asleep: false } }.run(until)
 }
@@ -204,5 +204,7 @@ pub proof fn waking_is_immediate(start: Processor, until: Int) {
 // Nothing but a `:wait` puts the processor to sleep.
 pub proof fn only_a_wait_sleeps(start: Processor) {
   require not start.state.is_asleep
-  claim if start.next() returns next and next.state.is_asleep { start.state.fetch() returns :wait }
+  claim if start.transition() returns next and next.state.is_asleep {
+    start.state.fetch() returns :wait
+  }
 }

@@ -19,8 +19,8 @@ import ./proofs/stretches { is_at, is_block_allowed, is_next, is_stretch, one_mo
 import ./queue { Cycle, Queue, last_cycle }
 import ./rows
 
-// The second instruction, so a program with a handler begins by jumping over it.
-const handler_address = 8
+// The second instruction, so a program that takes interrupts begins by jumping over it.
+const interrupt_handler_address = 8
 
 const interrupt_cycles = 4
 const fault_cycles = 4
@@ -38,7 +38,7 @@ pub type Machine {
   pub memory: Memory,
   pub readonly cycles: Cycle,
   pub readonly interrupts_taken: Int,
-  pending: Queue,
+  waiting: Queue,
 }
   // So a machine's own count of interrupts is never refused, and never overflows.
   claim 0 <= 4 * @interrupts_taken <= @cycles
@@ -50,7 +50,7 @@ pub fn Machine.new(program: [u8], memory_size: MemorySize) -> Machine fails OutO
 
   var memory = Memory.new(memory_size)
   memory.write(0, program)
-  Machine { cpu: Cpu {}, memory, cycles: 0, interrupts_taken: 0, pending: Queue.new() }
+  Machine { cpu: Cpu {}, memory, cycles: 0, interrupts_taken: 0, waiting: Queue.new() }
 }
 
 // The part of a save that's wrong, and the number that it held.
@@ -94,7 +94,7 @@ pub fn Machine.restore(
   claim if succeeds {
     result.state() == state_of(cpu, old memory, cycles)
       and result.interrupts_taken == interrupts_taken
-      and is_permutation(result.processor().pending, waiting_times)
+      and is_permutation(result.processor().waiting, waiting_times)
   }
 
   if cycles < 0 or cycles > max_restored_cycles { fail :bad_cycles(cycles) }
@@ -108,12 +108,12 @@ pub fn Machine.restore(
     times.push(time)
   }
 
-  Machine { cpu, memory, cycles, interrupts_taken, pending: Queue.of(times) }
+  Machine { cpu, memory, cycles, interrupts_taken, waiting: Queue.of(times) }
 }
 
 // The machine as definition.stet sees it.
 internal spec fn Machine.processor(self) -> Processor {
-  Processor { state: @state(), pending: @pending.times(), interrupts_taken: @interrupts_taken }
+  Processor { state: @state(), waiting: @waiting.times(), interrupts_taken: @interrupts_taken }
 }
 
 spec fn Machine.state(self) -> State { state_of(@cpu, @memory, @cycles) }
@@ -122,18 +122,18 @@ spec fn Machine.state(self) -> State { state_of(@cpu, @memory, @cycles) }
 // with interrupts enabled. Times may come in any order, and one that's repeated interrupts twice.
 pub fn Machine.interrupt_at(edit self, time: Cycle) {
   spec before = (old self).processor()
-  claim is_permutation(@processor().pending, before.pending + [time])
-  claim @processor() == Processor { ..before, pending: @processor().pending }
+  claim is_permutation(@processor().waiting, before.waiting + [time])
+  claim @processor() == Processor { ..before, waiting: @processor().waiting }
 
-  @pending.add(time)
+  @waiting.add(time)
 }
 
 // Returns the time of each interrupt that hasn't been taken, earliest first. One that's overdue
 // still has the time that it was given.
 pub fn Machine.waiting_times(self) -> List<Cycle> {
-  claim result == @processor().pending and result.is_sorted()
+  claim result == @processor().waiting and result.is_sorted()
 
-  @pending.list()
+  @waiting.list()
 }
 
 // Runs until the program halts, has a fault that it can't handle or sleeps with nothing to wake it,
@@ -161,7 +161,7 @@ pub fn Machine.run(edit self, until: Cycle = last_cycle) -> Stop {
   claim accounts_for_interrupts(start, @processor()) by { laws.no_interrupt_is_lost(start, until) }
 
   // It only stops as asleep if no interrupt is waiting, however far off.
-  claim if result == :asleep { @cpu.is_asleep and @processor().pending.size == 0 }
+  claim if result == :asleep { @cpu.is_asleep and @processor().waiting.size == 0 }
 
   // It never pauses early, and is at most 3 cycles late, since no step takes more than 4.
   claim result != :paused or @cycles >= until
@@ -172,7 +172,7 @@ pub fn Machine.run(edit self, until: Cycle = last_cycle) -> Stop {
     decreases 2 * (until - @cycles) + Int(@cpu.is_asleep)
 
     if @cpu.is_asleep {
-      wake_time = @pending.earliest() else return :asleep
+      wake_time = @waiting.earliest() else return :asleep
       @sleep(wake_time, until)
       continue
     }
@@ -199,7 +199,7 @@ pub fn Machine.run(edit self, until: Cycle = last_cycle) -> Stop {
 fn Machine.interrupt_or_step(edit self, until: Cycle) fails Stop {
   spec start = (old self).processor()
   proved require not @cpu.is_asleep, @cycles < until, @cycles < safe_limit
-  claim if fails stop { start.next() fails stop and @processor() == start }
+  claim if fails stop { start.transition() fails stop and @processor() == start }
   claim if succeeds { @processor().run(until) == start.run(until) }
   claim if succeeds { old @cycles < @cycles < until + 4 }
 
@@ -207,8 +207,8 @@ fn Machine.interrupt_or_step(edit self, until: Cycle) fails Stop {
   var deadline = min(until, safe_limit)
   if @next_interrupt() is some(due) {
     if due <= @cycles {
-      @pending.remove(1)
-      return @enter_handler()
+      @waiting.remove(1)
+      return @enter_interrupt_handler()
     }
 
     deadline = min(due, deadline)
@@ -227,13 +227,13 @@ fn Machine.interrupt_or_step(edit self, until: Cycle) fails Stop {
 fn Machine.next_interrupt(self) -> Cycle? {
   claim @processor().is_interrupt_due() == (result is some(due) and due <= @cycles)
 
-  if @cpu.interrupts_enabled { @pending.earliest() } else { none }
+  if @cpu.interrupts_enabled { @waiting.earliest() } else { none }
 }
 
 // Sleeps until the earliest waiting time and wakes, unless the run's limit is reached.
 fn Machine.sleep(edit self, wake_time: Cycle, until: Cycle) {
   spec start = (old self).processor()
-  proved require @cpu.is_asleep, @pending.times().first() == wake_time, @cycles < until
+  proved require @cpu.is_asleep, @waiting.times().first() == wake_time, @cycles < until
   claim @processor().run(until) == start.run(until)
   claim old @cycles <= @cycles <= until and @cpu.is_asleep == (@cycles == until)
 
@@ -252,11 +252,11 @@ fn Machine.sleep(edit self, wake_time: Cycle, until: Cycle) {
   }
 }
 
-inline fn Machine.enter_handler(edit self) {
+inline fn Machine.enter_interrupt_handler(edit self) {
   proved require @has_room(interrupt_cycles)
 
   @cpu.resume_pc = @cpu.pc
-  @cpu.pc = handler_address
+  @cpu.pc = interrupt_handler_address
   @cpu.interrupts_enabled = false
   @spend(interrupt_cycles)
   @interrupts_taken += 1

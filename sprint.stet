@@ -30,33 +30,33 @@ simd fn Machine.sprint(edit self, until: Cycle) {
 
   var registers: Registers = [0; 256]
   registers[..16].copy_from(@cpu.registers)
-  known = @pending.upcoming().size
+  known = @waiting.upcoming().size
   var taken: Size = 0
 
   // No interrupt is due before this cycle.
-  var due = if known > 0 { @pending.upcoming()[0] } else { until }
+  var due = if known > 0 { @waiting.upcoming()[0] } else { until }
 
   // A sprint stops before a `:guard`, so bytes that could be run stay that way in here.
   var code_start: MemorySize = 0, code_end: MemorySize = 0
   while @cycles < until {
     invariant taken <= known and @sprinting(registers, taken).run(until) == expected
     invariant if taken < known {
-      due == @pending.times()[taken]
+      due == @waiting.times()[taken]
     } else {
-      taken == @pending.times().size or due <= @pending.times()[taken]
+      taken == @waiting.times().size or due <= @waiting.times()[taken]
     }
 
     decreases until - @cycles
 
     if @cpu.interrupts_enabled and due <= @cycles {
       if taken == known { break }
-      spec waiting = @sprinting(registers, taken)
-      @enter_handler()
+      spec interrupted = @sprinting(registers, taken)
+      @enter_interrupt_handler()
       taken += 1
-      prove @sprinting(registers, taken) == waiting.interrupt()
+      prove @sprinting(registers, taken) == interrupted.interrupt()
 
       // After the last known time, `due` stays in the past, which ends the sprint.
-      if taken < known { due = @pending.upcoming()[taken] }
+      if taken < known { due = @waiting.upcoming()[taken] }
     }
 
     pc = @cpu.pc
@@ -83,17 +83,17 @@ simd fn Machine.sprint(edit self, until: Cycle) {
 
   spec end = @sprinting(registers, taken)
   @cpu.registers.copy_from(registers[..16])
-  if taken > 0 { @pending.remove(taken) }
+  if taken > 0 { @waiting.remove(taken) }
   prove @processor() == end
 }
 
 // The processor during a sprint, which has its own registers and leaves the queue until the end.
 spec fn Machine.sprinting(self, registers: Registers, taken: Size) -> Processor {
-  require taken <= @pending.times().size
+  require taken <= @waiting.times().size
 
   Processor {
     state: State { ..@state(), registers: registers[..16] },
-    pending: @pending.times()[taken..],
+    waiting: @waiting.times()[taken..],
     interrupts_taken: @interrupts_taken,
   }
 }

@@ -166,9 +166,9 @@ pub spec fn is_stretch(start: State, end: State, block: Block, deadline: Int) ->
   passed.cycles < deadline
     and keeps_instruction(start, end.bytes)
     and if passed.get(block.count) == 0 {
-      end == passed.next(1)
+      end == passed.next_instruction(1)
     } else {
-      finds_byte(passed, block) and end == passed.next(cost)
+      finds_byte(passed, block) and end == passed.next_instruction(cost)
     }
 }
 

@@ -7,7 +7,7 @@ pub data Model {
   bytes: List<u8>,
   access: List<Access>,  // One for each byte.
   guards: List<Access>,  // One for each page.
-  pending: List<Int> = [],
+  waiting: List<Int> = [],
   registers: [u32; 16] = [0; 16],
   pc: u32 = 0,
   resume_pc: u32 = 0,
@@ -21,16 +21,16 @@ pub data Model {
 pub fn Model.run(edit self, until: Int) -> Stop {
   while @cycles < until {
     if @is_asleep {
-      if @pending.is_empty() { return :asleep }
-      if @pending.any(time => time <= @cycles) { @is_asleep = false } else { @cycles += 1 }
+      if @waiting.is_empty() { return :asleep }
+      if @waiting.any(time => time <= @cycles) { @is_asleep = false } else { @cycles += 1 }
       continue
     }
 
     if @interrupts_enabled
-        and @pending.find_min_by(time => time) is some(index)
-        and @pending[index] <= @cycles {
+        and @waiting.find_min_by(time => time) is some(index)
+        and @waiting[index] <= @cycles {
       if @stalls(4) { continue }
-      _ = @pending.remove(index)
+      _ = @waiting.remove(index)
       (@resume_pc, @pc, @interrupts_enabled) = (@pc, 8, false)
       @interrupts_taken += 1
       @cycles += 4

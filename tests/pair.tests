@@ -31,7 +31,7 @@ pub fn Pair.set_guard(edit self, address: Int, guard: Access) {
 
 pub fn Pair.interrupt_at(edit self, time: Int) {
   @machine.interrupt_at(time)
-  @model.pending.push(time)
+  @model.waiting.push(time)
 }
 
 // Schedules an interrupt for a time that's near, and may have passed.
@@ -97,7 +97,7 @@ pub fn Pair.run(edit self, until: Int) -> Stop {
   expect @machine.cpu.fault == @model.fault
   expect @machine.cpu.is_asleep == @model.is_asleep
   expect @machine.interrupts_taken == @model.interrupts_taken
-  expect @machine.waiting_times() == @model.pending.sorted()
+  expect @machine.waiting_times() == @model.waiting.sorted()
   expect @machine.cycles == @model.cycles
   expect @machine.memory.bytes() == @model.bytes
   for page, guard in @model.guards { expect @machine.memory.guard_at(u32(4096 * page)) == guard }

@@ -121,12 +121,12 @@ test "a save with any numbers that are accepted runs as it does on the model" (
   var rng = random.new(seed), pair = Pair.new(random_image(edit rng, sleeps: each(false, true)))
   cycles = each(0, 1000, (1 << 62) - 100, 1 << 62)
   taken = [0, cycles / 4][rng.below(2)]
-  pending = times.map(time => Int(time)) + List.filled_by(8, _ => cycles + rng.below(600))
+  waiting = times.map(time => Int(time)) + List.filled_by(8, _ => cycles + rng.below(600))
   start = Cpu { ..cpu, pc: [0, cpu.pc][rng.below(2)] }
-  pair.machine = Machine.restore(start, pair.machine.memory, cycles, taken, pending)
+  pair.machine = Machine.restore(start, pair.machine.memory, cycles, taken, waiting)
   pair.model = Model {
     ..pair.model,
-    pending,
+    waiting,
     registers: start.registers,
     pc: start.pc,
     resume_pc: start.resume_pc,

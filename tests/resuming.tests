@@ -6,7 +6,7 @@ import blockcore { Block, Direction, Instruction, Machine, Operation, assemble, 
 const block_size = 40
 
 // The handler saves r1 to r3, runs a block instruction of its own in them, and puts them back.
-const handler: List<Instruction> = [
+const interrupt_handler: List<Instruction> = [
   :store(:word, :r1, :r0, 200),
   :store(:word, :r2, :r0, 204),
   :store(:word, :r3, :r0, 208),
@@ -28,12 +28,12 @@ const data_start = 256
 // The pointers overlap, and the data repeats, so that every operation goes all the way.
 fn machine_for(operation: Operation, direction: Direction, gap: Int) -> Machine {
   block = Block { operation, direction, pointer: :r1, operand: :r2, count: :r3 }
-  program = assemble([:halt]) + assemble(handler) + assemble([:block(block), :halt])
+  program = assemble([:halt]) + assemble(interrupt_handler) + assemble([:block(block), :halt])
   var machine = Machine.new(program, 700)
   period = if operation == :compare { 3 } else { 23 }
   machine.memory.write(data_start, List.filled_by(400, i => u8(i % period)))
   machine.cpu.registers[1..4].copy_from([350, u32(350 + gap), block_size])
-  machine.cpu.pc = u32(8 + 8 * handler.size)
+  machine.cpu.pc = u32(8 + 8 * interrupt_handler.size)
   machine.cpu.interrupts_enabled = true
   machine
 }
@@ -93,10 +93,10 @@ test "faulting on every byte changes nothing, and each fault has an exact count"
 test "no block changes a read-only byte, or depends on one that it can't read" {
   start = machine_for(each(Operation.all), each(Direction.all), each(-3, 3))
   for address in u32(305)..395 {
-    var guarded = copy start
-    guarded.memory.protect(address, 1, :read_only)
-    _ = guarded.run()
-    expect guarded.memory.bytes()[address] == start.memory.bytes()[address]
+    var read_only = copy start
+    read_only.memory.protect(address, 1, :read_only)
+    _ = read_only.run()
+    expect read_only.memory.bytes()[address] == start.memory.bytes()[address]
 
     var hidden = copy start
     hidden.memory.protect(address, 1, :no_access)
