@@ -1,11 +1,12 @@
 // Keeps a Machine and the model side by side, and expects them to agree whenever they stop.
 
-import blockcore { Access, Machine, Stop }
+import blockcore { Access, Cpu, Machine, Stop }
 import random { Rng }
 import ../demo/saving { put_together, take_apart }
 import ./model { Model }
 
-pub data Pair { machine: Machine, model: Model }
+// Only the methods here can change either, so a test can't change one and forget the other.
+pub type Pair { pub readonly machine: Machine, pub readonly model: Model }
 
 // The image is all of the memory.
 pub fn Pair.new(image: [u8]) -> Pair {
@@ -39,9 +40,28 @@ pub fn Pair.interrupt_soon(edit self, edit rng: Rng) {
   @interrupt_at(max(@model.cycles + rng.below(400) - 50, 0))
 }
 
+pub fn Pair.set_cpu(edit self, cpu: Cpu) {
+  @machine.cpu = cpu
+  Cpu { registers, pc, resume_pc, interrupts_enabled, fault, is_asleep } = cpu
+  @model = Model { ..@model, registers, pc, resume_pc, interrupts_enabled, fault, is_asleep }
+}
+
 pub fn Pair.skip_instruction(edit self) {
-  @machine.cpu.pc = @machine.cpu.pc +% 8
-  @model.pc = @model.pc +% 8
+  @set_cpu(Cpu { ..@machine.cpu, pc: @machine.cpu.pc +% 8 })
+}
+
+// Starts both from these parts of a save, with the memory that they have.
+pub fn Pair.restore(edit self, cpu: Cpu, cycles: Int, interrupts_taken: Int, waiting: [Int]) {
+  @set_cpu(cpu)
+  @machine = Machine.restore(cpu, @machine.memory, cycles, interrupts_taken, waiting)
+  @model = Model { ..@model, cycles, interrupts_taken, waiting }
+}
+
+// The model sleeps a cycle at a time, so this spares it the start of a long sleep. The machine
+// still sleeps through all of it, and catches up in the next run.
+pub fn Pair.skip_model_sleep(edit self, until: Int) {
+  expect @model.is_asleep and @model.waiting.all(time => until <= time)
+  @model.cycles = until
 }
 
 // Replaces the machine with one that's built from its numbers and bytes. The model just goes on.
@@ -66,13 +86,11 @@ pub fn Pair.disturb(edit self, edit rng: Rng) {
       @model.bytes[address..address + data.size].copy_from(data)
     }
     1 => {
-      @model.registers[register] +%= u32.wrap(rng.below(9) - 4)
-      @machine.cpu.registers[register] = @model.registers[register]
+      var cpu = copy @machine.cpu
+      cpu.registers[register] +%= u32.wrap(rng.below(9) - 4)
+      @set_cpu(cpu)
     }
-    2 => {
-      @model.interrupts_enabled = not @model.interrupts_enabled
-      @machine.cpu.interrupts_enabled = @model.interrupts_enabled
-    }
+    2 => @set_cpu(Cpu { ..@machine.cpu, interrupts_enabled: not @machine.cpu.interrupts_enabled })
     3 => @interrupt_at(rng.below(@model.cycles + 10))
     else => @protect(address, min([1, 1, 50, 5000][rng.below(4)], room), Access.all[rng.below(3)])
   }

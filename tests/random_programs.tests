@@ -1,6 +1,5 @@
-import blockcore { Access, Cpu, Cycle, Machine }
+import blockcore { Access, Cpu, Cycle }
 import random { Rng }
-import ./model { Model }
 import ./pair { Pair }
 
 const memory_size = 1024
@@ -123,20 +122,7 @@ test "a save with any numbers that are accepted runs as it does on the model" (
   taken = [0, cycles / 4][rng.below(2)]
   waiting = times.map(time => Int(time)) + List.filled_by(8, _ => cycles + rng.below(600))
   start = Cpu { ..cpu, pc: [0, cpu.pc][rng.below(2)] }
-  pair.machine = Machine.restore(start, pair.machine.memory, cycles, taken, waiting)
-  pair.model = Model {
-    ..pair.model,
-    waiting,
-    registers: start.registers,
-    pc: start.pc,
-    resume_pc: start.resume_pc,
-    interrupts_enabled: start.interrupts_enabled,
-    fault: start.fault,
-    is_asleep: start.is_asleep,
-    interrupts_taken: taken,
-    cycles,
-  }
-
+  pair.restore(start, cycles, taken, waiting)
   run_to_end(edit pair, edit rng, disturbances: 1, restores: false)
 }
 

@@ -219,20 +219,19 @@ test "the largest time doesn't mean never, and a machine at the last cycle only 
 }
 
 test "every opcode runs up to the last cycle as it does on the model" {
-  (left, has_handler, pauses) = (each(1..8), each(false, true), each(false, true))
+  (left, has_fault_handler, pauses) = (each(1..8), each(false, true), each(false, true))
   (pointer, count) = each((u32(200), u32(0)), (200, 5), (9000, 5))
+  var cpu = Cpu {}
+  cpu.registers[1..4].copy_from([pointer, 400, count])
+  if has_fault_handler { cpu.fault.handler = 16 }
   for opcode in 0..=0x4a {
     var image = assemble([:wait]) + [u8(opcode), 1, 2, 3, 4, 0, 0, 0]
     image.grow_to(1024, 1)
     var pair = Pair.new(image)
-    pair.machine.cpu.registers[1..4].copy_from([pointer, 400, count])
-    if has_handler { pair.machine.cpu.fault.handler = 16 }
-    (pair.model.registers, pair.model.fault) = (pair.machine.cpu.registers, pair.machine.cpu.fault)
+    pair.set_cpu(cpu)
     pair.interrupt_at(last_cycle - left)
     expect pair.run(1) == :paused
-
-    // The model sleeps a cycle at a time, so it's spared most of them.
-    pair.model.cycles = last_cycle - 10
+    pair.skip_model_sleep(until: last_cycle - 10)
     if pauses {
       for before_end in reverse 1..8 { _ = pair.run(last_cycle - before_end) }
     }
