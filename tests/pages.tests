@@ -3,6 +3,7 @@
 
 import blockcore { Access, Block, Direction, Instruction, Operation, Width, assemble }
 import random { Rng }
+import ./host { run_as_host }
 import ./pair { Pair }
 
 const page = 4096
@@ -128,59 +129,62 @@ fn random_pair(edit rng: Rng, uses_guards: Bool) -> Pair {
 }
 
 test "random programs run across pages as they do on the model" (seed: u64) {
-  var rng = random.new(seed)
   disturbances = each(0, 1)
-  var pair = random_pair(edit rng, uses_guards: false)
-  size = pair.model.bytes.size
-  for _ in 0..40 {
-    slice = rng.below([200, 3000, 20_000][rng.below(3)])
-    for _ in 0..rng.below(3) {
-      pair.interrupt_at(pair.machine.cycles + rng.below(2 * slice + 1))
-    }
-
-    match pair.run(pair.machine.cycles + slice) {
-      :paused => {}
-      :asleep => pair.interrupt_soon(edit rng)
-      :faulted(:protected(_, address)) if address < size => {
-        pair.protect(address, min([30, page][rng.below(2)], size - Int(address)), :read_write)
+  var source = random.new(seed), start = random_pair(edit source, uses_guards: false)
+  run_as_host(
+    edit start,
+    edit source,
+    runs: 40,
+    other_faults: :skip_instruction,
+    before_run: (edit pair, edit rng) => {
+      slice = rng.below([200, 3000, 20_000][rng.below(3)])
+      for _ in 0..rng.below(3) {
+        pair.interrupt_at(pair.machine.cycles + rng.below(2 * slice + 1))
       }
-      :faulted(_) => pair.skip_instruction()
-      :halted => return
-    }
 
-    for _ in 0..disturbances { pair.disturb(edit rng) }
-  }
+      pair.machine.cycles + slice
+    },
+    open: (edit pair, edit rng, address) => {
+      pair.protect(
+        address,
+        min([30, page][rng.below(2)], pair.memory_size() - address),
+        :read_write,
+      )
+    },
+    after_run: (edit pair, edit rng) => {
+      for _ in 0..disturbances { pair.disturb(edit rng) }
+    },
+  )
 }
 
 test "random programs guard pages and handle faults as they do on the model" (seed: u64) {
-  var rng = random.new(seed), pair = random_pair(edit rng, uses_guards: true)
-  size = pair.model.bytes.size
-  for _ in 0..40 {
-    // Handling takes only a few cycles, so half of the pauses and interrupts are aimed at it.
-    slice = rng.below([200, 3000][rng.below(2)])
-    until = if rng.below(2) == 0 {
-      pair.next_handling(slice) + rng.below(12)
-    } else {
-      pair.model.cycles + slice
-    }
-
-    for _ in 0..rng.below(3) { pair.interrupt_at(max(until - rng.below(16), 0)) }
-    match pair.run(until) {
-      :paused => {}
-      :asleep => pair.interrupt_soon(edit rng)
-      :faulted(:protected(_, address)) if address < size => {
-        pair.protect(address, min(page, size - Int(address)), :read_write)
-        pair.set_guard(address, :read_write)
+  var source = random.new(seed), start = random_pair(edit source, uses_guards: true)
+  run_as_host(
+    edit start,
+    edit source,
+    runs: 40,
+    other_faults: :skip_instruction,
+    before_run: (edit pair, edit rng) => {
+      // Handling takes only a few cycles, so half of the pauses and interrupts are aimed at it.
+      slice = rng.below([200, 3000][rng.below(2)])
+      until = if rng.below(2) == 0 {
+        pair.next_handling(slice) + rng.below(12)
+      } else {
+        pair.model.cycles + slice
       }
-      :faulted(_) => pair.skip_instruction()
-      :halted => return
-    }
 
-    match rng.below(6) {
+      for _ in 0..rng.below(3) { pair.interrupt_at(max(until - rng.below(16), 0)) }
+      until
+    },
+    open: (edit pair, edit _, address) => {
+      pair.protect(address, min(page, pair.memory_size() - address), :read_write)
+      pair.set_guard(address, :read_write)
+    },
+    after_run: (edit pair, edit rng) => match rng.below(6) {
       0 | 1 => pair.save_and_restore(edit rng)
-      2 => pair.set_guard(rng.below(size), Access.all[rng.below(3)])
+      2 => pair.set_guard(rng.below(pair.memory_size()), Access.all[rng.below(3)])
       3 => pair.disturb(edit rng)
       else => {}
-    }
-  }
+    },
+  )
 }

@@ -20,6 +20,8 @@ pub fn Pair.new(image: [u8]) -> Pair {
   }
 }
 
+pub fn Pair.memory_size(self) -> Int { @model.bytes.size }
+
 pub fn Pair.protect(edit self, address: Int, size: Int, access: Access) {
   @machine.memory.protect(u32(address), size, access)
   @model.access[address..address + size].fill(access)

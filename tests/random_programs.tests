@@ -1,5 +1,6 @@
 import blockcore { Access, Cpu, Cycle }
 import random { Rng }
+import ./host { run_as_host }
 import ./pair { Pair }
 
 const memory_size = 1024
@@ -73,20 +74,23 @@ fn random_image(edit rng: Rng, sleeps: Bool) -> List<u8> {
 // Pauses at random times, and unprotects each byte that a run faults on, as a pager would. After
 // each run, the host also makes this many changes of its own. It may also restore the machine from
 // a save before each run.
-fn run_to_end(edit pair: Pair, edit rng: Rng, disturbances: Int, restores: Bool) {
-  for _ in 0..12 {
-    if restores { pair.save_and_restore(edit rng) }
-    match pair.run(pair.machine.cycles + rng.below(600)) {
-      :paused => {}
-      :asleep => pair.interrupt_soon(edit rng)
-      :faulted(:protected(_, address)) if address < memory_size => {
-        pair.protect(address, min(1 + rng.below(40), memory_size - Int(address)), :read_write)
-      }
-      :faulted(_) | :halted => return
-    }
-
-    for _ in 0..disturbances { pair.disturb(edit rng) }
-  }
+fn run_to_end(edit start: Pair, edit source: Rng, disturbances: Int, restores: Bool) {
+  run_as_host(
+    edit start,
+    edit source,
+    runs: 12,
+    other_faults: :give_up,
+    before_run: (edit pair, edit rng) => {
+      if restores { pair.save_and_restore(edit rng) }
+      pair.machine.cycles + rng.below(600)
+    },
+    open: (edit pair, edit rng, address) => {
+      pair.protect(address, min(1 + rng.below(40), memory_size - address), :read_write)
+    },
+    after_run: (edit pair, edit rng) => {
+      for _ in 0..disturbances { pair.disturb(edit rng) }
+    },
+  )
 }
 
 test "random programs run as they do on the model" (seed: u64) {
