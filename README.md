@@ -332,7 +332,7 @@ These times are from one core of a shared Xeon with AVX-512, and vary by half fr
 | Moves of 16 bytes each | 0.7 ms, or three times that if their 4 KiB pages have protected bytes |
 | A copy loop of ordinary instructions | 5 ms |
 
-A call of `run` costs 20 to 30 ns. A sleep of any length costs 25 to 50 ns, with the interrupt that ends it (bench/sleeping.stet). Protecting a page or less takes about a microsecond, even among a million ranges and in any order. Besides the memory and the waiting interrupts, a machine keeps one byte for each 4 KiB page, another for each up to the last that's been guarded, and about 32 to 64 bytes for each range of one protection. A program pages in 1 GiB, with 262,143 faults, in under a second (bench/paging.stet). `first_refused` looks at each page up to the last that's been guarded, which takes about 2 ms for 4 GiB.
+A call of `run` costs 20 to 30 ns. A sleep of any length costs 25 to 50 ns, with the interrupt that ends it (checks/sleeping.stet). Protecting a page or less takes about a microsecond, even among a million ranges and in any order. Besides the memory and the waiting interrupts, a machine keeps one byte for each 4 KiB page, another for each up to the last that's been guarded, and about 32 to 64 bytes for each range of one protection. A program pages in 1 GiB, with 262,143 faults, in under a second (checks/paging.stet). `first_refused` looks at each page up to the last that's been guarded, which takes about 2 ms for 4 GiB.
 
 `:guard` is slow on a page that the host's protection cuts into many ranges, since opening it may look at each. A loop that shuts and opens one page took 0.09 s for 3 million cycles, and 5.3 s with every other byte of that page read-only.
 
@@ -385,4 +385,4 @@ The proofs are about calls that return, so they say nothing of one that panics i
 - That it refuses as damaged memory just the saves that are described above. Saves with random damage are checked against a plain version of that rule (demo/saving.tests).
 - That the tight loop does the usual work itself (machine.tests). Nothing is proved about speed.
 
-test/largest.sh runs each block instruction around a full 4 GiB memory, test/protection.sh checks that `protect` stays quick with a million ranges, test/paging.sh pages in 1 GiB and 4 GiB, test/saving.sh reads and restores a million waiting interrupts, test/sleeping.sh times a million sleeps, and test/records.sh checks the final state of bench/records.stet, with and without AVX-512.
+checks/largest.stet runs each block instruction around a full 4 GiB memory, checks/protection.stet checks that `protect` stays quick with a million ranges, checks/paging.stet pages in 1 GiB and 4 GiB, checks/saving.stet reads and restores a million waiting interrupts, checks/sleeping.stet times a million sleeps, and test/records.sh checks the final state of bench/records.stet, with and without AVX-512.

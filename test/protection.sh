@@ -1,6 +1,3 @@
 #!/bin/sh
-# Builds bench/protection.stet with optimization, as a user's program would be, and runs it.
-set -e
-mkdir -p tmp
-stet build bench/protection.stet -o tmp/protection
-tmp/protection
+# This check takes longer than all the others, so it has its own script, which runs beside theirs.
+exec checks/run.sh protection

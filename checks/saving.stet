@@ -2,13 +2,11 @@
 
 import blockcore { Machine, assemble }
 import random
+import ./timing { check_time }
 
 const count = 1_000_000
 
-data TooSlow { time: Duration }
-
-fn main() {
-  start = Clock.monotonic()
+fn schedule_and_restore() {
   in_order = List.filled_by(count, i => i)
   var shuffled = copy in_order, rng = random.new(1)
   rng.shuffle(edit shuffled)
@@ -23,7 +21,8 @@ fn main() {
   // After the first cycle, each interrupt takes 5 with its handler.
   _ = restored.run(until: 1 + 5 * (count - 1))
   if restored.waiting_times() != [count - 1] { panic("the wrong interrupts were taken") }
+}
 
-  time = Clock.monotonic() - start
-  if time > 3s { fail TooSlow { time } }
+fn main() {
+  check_time("a million waiting interrupts", 3s, schedule_and_restore)
 }

@@ -1,18 +1,10 @@
 // Checks that setting and asking about protection stay quick at the largest sizes.
 
-import blockcore { Access, Memory, OutOfRange, Region }
+import blockcore { Access, Memory, Region }
 import random
+import ./timing { check_time, time_of }
 
 const memory_size = 1 << 32
-
-data TooSlow { what: Text, time: Duration }
-
-fn check_time(what: Str, limit: Duration, work: fn() fails OutOfRange) {
-  start = Clock.monotonic()
-  work()
-  time = Clock.monotonic() - start
-  if time > limit { fail TooSlow { what, time } }
-}
 
 // Only in a full memory can the addresses wrap around without meeting a refused byte.
 fn check_long_questions() {
@@ -88,9 +80,9 @@ fn check_region(memory: Memory, expected: Region) {
 fn check_growth() {
   (few, many) = (1 << 6, 1 << 19)
   small = Layout { background: :read_write, access: :read_only, piece_size: 1, order: :shuffled }
-  start = Clock.monotonic()
-  for _ in 0..many / few { small.make_and_undo(pieces_in(small.order, few)) }
-  limit = (Clock.monotonic() - start) * 50
+  limit = time_of(() => {
+    for _ in 0..many / few { small.make_and_undo(pieces_in(small.order, few)) }
+  }) * 50
 
   for order in Order.all {
     pieces = pieces_in(order, many)

@@ -1,8 +1,7 @@
 // Checks that a long sleep costs no more than a short one.
 
 import blockcore { Cycle, Instruction, Machine, assemble }
-
-data TooSlow { time: Duration }
+import ./timing { check_time }
 
 const sleeps = 1_000_000
 
@@ -21,16 +20,15 @@ fn check_sleeps(spacing: Cycle) {
   var machine = Machine.new(assemble(idling), 4096)
   for tick in 1..=sleeps { machine.interrupt_at(tick * spacing) }
 
-  start = Clock.monotonic()
-  stop = machine.run()
-  time = Clock.monotonic() - start
-  if stop != :asleep or machine.cpu.pc != 40 { panic("it didn't end asleep after the wait") }
+  check_time("a million sleeps, {spacing.with_commas()} cycles apart", 2s, () => {
+    if machine.run() != :asleep or machine.cpu.pc != 40 {
+      panic("it didn't end asleep after the wait")
+    }
+  })
+
   if machine.cycles != sleeps * spacing + 8 or machine.cpu.get(:r9) != sleeps {
     panic("the counts are wrong")
   }
-
-  if time > 2s { fail TooSlow { time } }
-  Console.print("a million sleeps, {spacing.with_commas()} cycles apart: {time.ms()} ms")
 }
 
 fn main() {

@@ -1,15 +1,12 @@
 // Checks that guards stay quick at the largest sizes. It needs a little over 4 GiB of memory.
 
 import blockcore { Instruction, Machine, assemble, pad, page_size, search }
-
-data TooSlow { what: Text, time: Duration }
+import ./timing { check_time }
 
 fn run_in_time(edit machine: Machine, what: Str, limit: Duration) {
-  start = Clock.monotonic()
-  if machine.run() != :halted { panic("{what} didn't halt") }
-  time = Clock.monotonic() - start
-  if time > limit { fail TooSlow { what, time } }
-  Console.print("{what}: {time.ms()} ms")
+  check_time(what, limit, () => {
+    if machine.run() != :halted { panic("{what} didn't halt") }
+  })
 }
 
 // Shuts every page but the first, and pads them all. The handler opens each and counts it.
