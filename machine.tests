@@ -2,6 +2,7 @@
 // slow. So these check that it does the usual work itself.
 
 import ./instructions { Instruction, assemble }
+import ./tests/setup { block_on_r1_to_r3 }
 
 // Sprints once, and expects to get as far as the halt.
 fn expect_one_sprint(instruction: Instruction) {
@@ -22,8 +23,7 @@ fn expect_one_sprint(instruction: Instruction) {
 }
 
 test "the tight loop runs blocks and takes interrupts by itself" {
-  (operation, direction) = (each(Operation.all), each(Direction.all))
-  expect_one_sprint(:block(Block { operation, direction, pointer: :r1, operand: :r2, count: :r3 }))
+  expect_one_sprint(block_on_r1_to_r3(each(Operation.all), each(Direction.all)))
 }
 
 test "the tight loop runs ordinary instructions by itself" {

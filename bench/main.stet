@@ -1,6 +1,7 @@
 // Times each block instruction on a megabyte, and the cases where bulk operations help least.
 
-import blockcore { Block, Direction, Instruction, Machine, Operation, assemble, move, translate }
+import blockcore { Direction, Instruction, Machine, Operation, assemble, move, translate }
+import ../tests/setup { block_on_r1_to_r3 }
 
 const megabyte = 1 << 20
 const low = 1 << 12
@@ -21,7 +22,7 @@ fn best_time(take machine: Machine, prepare: fn(edit Machine)) -> Duration {
 }
 
 // The handler does nothing.
-fn machine_for(body: [Instruction]) -> Machine {
+fn interruptible_machine(body: [Instruction]) -> Machine {
   program = assemble([:jump(2), :resume, :enable_interrupts]) + assemble(body) + assemble([:halt])
   var machine = Machine.new(program, high + 2 * megabyte) catch _ { panic("it's too large") }
 
@@ -39,12 +40,11 @@ fn time_block(
   interrupts: Int = 0,
 ) -> Duration {
   end = if direction == :forward { 0 } else { megabyte - 1 }
-  block = Block { operation, direction, pointer: :r1, operand: :r2, count: :r3 }
-  machine = machine_for([
+  machine = interruptible_machine([
     :set(:r1, u32(pointer + end)),
     :set(:r2, u32(if operation.operand_advances { operand + end } else { operand })),
     :set(:r3, megabyte),
-    :block(block),
+    block_on_r1_to_r3(operation, direction),
   ])
 
   best_time(machine, (edit ready) => {
@@ -70,7 +70,7 @@ fn looping_machine(body: [Instruction], passes: u32) -> Machine {
   var program: List<Instruction> = [:set(:r9, passes)]
   program.extend(body)
   program.extend([:add_constant(:r9, :r9, -1), :branch(:not_equal, :r9, :r0, i32(-1 - body.size))])
-  machine_for(program)
+  interruptible_machine(program)
 }
 
 fn time_single_steps(body: [Instruction], steps: Int) -> Duration {

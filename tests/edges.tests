@@ -1,8 +1,9 @@
 // A check that's one byte short only shows when that very byte is protected, which random programs
 // seldom arrange. So these protect one byte at each edge of what an instruction uses.
 
-import blockcore { Access, Block, Direction, Instruction, Machine, Operation, Width, assemble }
+import blockcore { Access, Direction, Instruction, Machine, Operation, Width, assemble }
 import ./pair { Pair }
+import ./setup { block_on_r1_to_r3 }
 
 const memory_size = 16_384
 
@@ -48,10 +49,10 @@ fn try_around(start: Pair, edge: Int) {
 // A size of 97 takes one of the blocks just a byte into another page.
 test "a block sees a protected byte at either end, and none beyond" {
   (operation, direction, size) = (each(Operation.all), each(Direction.all), each(1, 97, 128, 300))
-  block = Block { operation, direction, pointer: :r1, operand: :r2, count: :r3 }
+  block = block_on_r1_to_r3(operation, direction)
   last = if direction == :forward { size - 1 } else { 1 - size }
   for (pointer, operand) in [(4000, 8287), (8287, 4000)] {
-    start = pair_for(:block(block), [pointer, operand, size], 7)
+    start = pair_for(block, [pointer, operand, size], 7)
     for edge in [pointer, pointer + last, operand, operand + last] { try_around(start, edge) }
   }
 }
@@ -73,11 +74,11 @@ test "a load, a store and a fetch see each of their own bytes, and none beyond" 
 // The code is far from both ends of the memory, so that the tight loop is offered the block.
 test "a block sees that it has just reached its own instruction" {
   (operation, direction) = (each(Operation.move, :pad, :translate), each(Direction.all))
-  block = Block { operation, direction, pointer: :r1, operand: :r2, count: :r3 }
+  block = block_on_r1_to_r3(operation, direction)
   for last in 999..=1008 {
     pointer = if direction == :forward { last - 19 } else { last + 19 }
     var image = copy pair_for(:jump((1000 - 24) / 8), [pointer, 2007, 20], 0xd7).model.bytes
-    image[1000..1016].copy_from(assemble([:block(block), :halt]))
+    image[1000..1016].copy_from(assemble([block, :halt]))
     var pair = Pair.new(image)
     expect pair.run(1000) != :paused
   }

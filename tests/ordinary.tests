@@ -1,6 +1,5 @@
 import blockcore { Condition, Fault, Instruction, Machine, Operator, assemble }
-
-fn machine_for(program: [Instruction]) -> Machine { Machine.new(assemble(program), 256) }
+import ./setup { machine_for }
 
 fn computed(operator: Operator, left: u32, right: u32) -> u32 {
   var machine =
@@ -86,7 +85,7 @@ test "a fault changes nothing, even if part of a word could be stored" {
 }
 
 test "a word that's both misaligned and protected faults as misaligned" {
-  var machine = Machine.new(assemble([:load(:word, :r1, :r0, 102)]), 512)
+  var machine = machine_for([:load(:word, :r1, :r0, 102)], memory_size: 512)
   machine.memory.protect(100, 8, :no_access)
   expect machine.run() == :faulted(:misaligned(102)) and machine.cycles == 0
 }

@@ -1,10 +1,11 @@
 // Random programs in a memory of several pages. Most of the emulator's shortcuts depend on where a
 // page or a row of 64 bytes ends, which the small programs in random_programs.tests seldom reach.
 
-import blockcore { Access, Block, Direction, Instruction, Operation, Width, assemble }
+import blockcore { Access, Direction, Instruction, Operation, Width, assemble }
 import random { Rng }
 import ./host { run_as_host }
 import ./pair { Pair }
+import ./setup { block_on_r1_to_r3 }
 
 const page = 4096
 const page_count = 4
@@ -28,7 +29,7 @@ fn add_block(edit code: List<Instruction>, edit rng: Rng) {
     :set(:r1, u32.wrap(pointer)),
     :set(:r2, u32.wrap(operand)),
     :set(:r3, u32(rng.below([70, 140, 600, 600, 9000][rng.below(5)]))),
-    :block(Block { operation, direction, pointer: :r1, operand: :r2, count: :r3 }),
+    block_on_r1_to_r3(operation, direction),
     :compute(:add, :r4, :r4, :r3),
   ])
 }

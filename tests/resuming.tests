@@ -1,7 +1,8 @@
 // These don't use the model. They compare a run that's disturbed with one that isn't, or look for
 // the harm itself.
 
-import blockcore { Block, Direction, Instruction, Machine, Operation, assemble, move, pad }
+import blockcore { Direction, Instruction, Machine, Operation, assemble, move, pad }
+import ./setup { block_on_r1_to_r3 }
 
 const block_size = 40
 
@@ -26,9 +27,9 @@ const interrupt_cycles = 4 + 6 + 3 + 5 + 6 + 1
 const data_start = 256
 
 // The pointers overlap, and the data repeats, so that every operation goes all the way.
-fn machine_for(operation: Operation, direction: Direction, gap: Int) -> Machine {
-  block = Block { operation, direction, pointer: :r1, operand: :r2, count: :r3 }
-  program = assemble([:halt]) + assemble(interrupt_handler) + assemble([:block(block), :halt])
+fn with_overlapping_block(operation: Operation, direction: Direction, gap: Int) -> Machine {
+  block = block_on_r1_to_r3(operation, direction)
+  program = assemble([:halt]) + assemble(interrupt_handler) + assemble([block, :halt])
   var machine = Machine.new(program, 700)
   period = if operation == :compare { 3 } else { 23 }
   machine.memory.write(data_start, List.filled_by(400, i => u8(i % period)))
@@ -44,7 +45,7 @@ fn expect_same_work(a: Machine, b: Machine) {
 }
 
 test "interrupts at any cycles change nothing but the time, and that by just their own cost" {
-  start = machine_for(each(Operation.all), each(Direction.all), each(-3, 3))
+  start = with_overlapping_block(each(Operation.all), each(Direction.all), each(-3, 3))
   var quiet = copy start
   expect quiet.run() == :halted and quiet.cpu.get(:r3) == 0
   for time in 0..=quiet.cycles {
@@ -63,7 +64,7 @@ test "interrupts at any cycles change nothing but the time, and that by just the
 }
 
 test "pausing at every cycle changes nothing" {
-  var whole = machine_for(each(Operation.all), each(Direction.all), each(-3, 3))
+  var whole = with_overlapping_block(each(Operation.all), each(Direction.all), each(-3, 3))
   whole.interrupt_at(17)
   var paused = copy whole
   expect whole.run() == :halted
@@ -74,7 +75,7 @@ test "pausing at every cycle changes nothing" {
 
 test "faulting on every byte changes nothing, and each fault has an exact count" {
   direction = each(Direction.all)
-  var whole = machine_for(each(Operation.all), direction, each(-3, 3))
+  var whole = with_overlapping_block(each(Operation.all), direction, each(-3, 3))
   var paged = copy whole
   expect whole.run() == :halted
   paged.memory.protect(data_start, 400, :no_access)
@@ -91,7 +92,7 @@ test "faulting on every byte changes nothing, and each fault has an exact count"
 }
 
 test "no block changes a read-only byte, or depends on one that it can't read" {
-  start = machine_for(each(Operation.all), each(Direction.all), each(-3, 3))
+  start = with_overlapping_block(each(Operation.all), each(Direction.all), each(-3, 3))
   for address in u32(305)..395 {
     var read_only = copy start
     read_only.memory.protect(address, 1, :read_only)
@@ -154,7 +155,7 @@ const pager_cycles = 4 + 4 + 1 + 1 + 4 + 1
 
 test "paging changes nothing but the time, in or out of an interrupt handler" {
   (operation, direction) = (each(Operation.all), each(Direction.all))
-  block = Instruction.block(Block { operation, direction, pointer: :r1, operand: :r2, count: :r3 })
+  block = block_on_r1_to_r3(operation, direction)
   var open = Machine.new(assemble([:halt, block, :resume, block, :halt]) + assemble(pager), 16_384)
   period = if operation == :compare { 3 } else { 23 }
   open.memory.write(4096, List.filled_by(8192, i => u8(i % period)))
