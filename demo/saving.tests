@@ -9,19 +9,29 @@ test "the example prints what it says" {
     == ["cycle 2000: can't write the byte at 0x00001770, with [9000] waiting"]
 }
 
-fn with_region(address: Int, size: Int, access: Int) -> Save {
-  Save { ..take_apart(Machine.new([], 16)), regions: [(address, size, access)] }
+fn with_regions(regions: [(Int, Int, Int)]) -> Save {
+  Save { ..take_apart(Machine.new([], 16)), regions }
 }
 
+// No list here is too short for the memory, since that would get it refused whatever its damage.
 test "a damaged region is refused" {
-  save = each(
-    with_region(each(-1, 1 << 32), each(1, 16), 0),
-    with_region(0, each(-1, Int.max_value()), 0),
-    with_region(0, each(1, 16), each(-1, 3)),
-  )
+  expect put_together(with_regions([(0, 1, 0), (1, 15, 0)])) succeeds
 
-  expect put_together(save) fails DamagedMemory {}
-  expect put_together(with_region(15, 2, 0)) fails DamagedMemory {}
+  for address in [-1, 1 << 32] {
+    expect put_together(with_regions([(address, 16, 0)])) fails DamagedMemory {}
+    expect put_together(with_regions([(address, 1, 0), (1, 15, 0)])) fails DamagedMemory {}
+  }
+
+  for access in [-1, 3] {
+    expect put_together(with_regions([(0, 16, access)])) fails DamagedMemory {}
+    expect put_together(with_regions([(0, 1, access), (1, 15, 0)])) fails DamagedMemory {}
+  }
+
+  // These sizes are negative, far too large and one byte too large.
+  expect put_together(with_regions([(0, -1, 0), (0, 16, 0)])) fails DamagedMemory {}
+  expect put_together(with_regions([(0, 8, 0), (8, -1, 0), (7, 9, 0)])) fails DamagedMemory {}
+  expect put_together(with_regions([(0, Int.max_value(), 0)])) fails DamagedMemory {}
+  expect put_together(with_regions([(0, 15, 0), (15, 2, 0)])) fails DamagedMemory {}
 }
 
 fn with_guard(page: Int, guard: Int) -> Save {
@@ -154,8 +164,8 @@ test "a save with random damage is accepted just if both lists are still whole" 
 }
 
 test "regions that meet may have the same access" {
-  save = Save { ..with_region(0, 16, 1), regions: [(0, 5, 1), (5, 11, 1)] }
-  expect take_apart(put_together(save)) == with_region(0, 16, 1)
+  save = with_regions([(0, 5, 1), (5, 11, 1)])
+  expect take_apart(put_together(save)) == with_regions([(0, 16, 1)])
 }
 
 test "an empty memory has no entries" {
