@@ -1,7 +1,8 @@
 # blockcore
 An emulator, as a Stet package, for an invented 32-bit processor whose block instructions move, pad, compare, search and translate bytes in either direction. One can stop partway, for an interrupt or at protected memory, and continue from three ordinary registers. A program can guard its pages, handle its own faults and sleep until its next interrupt. The state and cycles are those of handling one byte at a time, though the work is done with bulk slice operations.
 
-Add it to a program with `stet add PATH/TO/THIS/FOLDER local/blockcore`, and then:
+## Running a program
+In your own project, add the package with `stet add PATH/TO/THIS/FOLDER local/blockcore`. Then put this in src/main.stet, and run it with `stet run src/main.stet`. It moves 3000 bytes with one instruction, which is interrupted at cycle 205. It's also demo/first.stet.
 
 ```stet
 import local/blockcore { assemble, move }

@@ -1,5 +1,5 @@
 #!/bin/sh
-# Checks that README.md's examples of saving and paging are those in demo/, which the tests run.
+# Checks that README.md's examples are those in demo/, which the tests run.
 set -e
 
 check() {
@@ -8,5 +8,6 @@ check() {
     diff - "$2"
 }
 
+check '## Running a program' demo/first.stet
 check '## Saving and restoring' demo/saving.stet
 check '### A pager' demo/pager.stet
