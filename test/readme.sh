@@ -9,5 +9,5 @@ check() {
 }
 
 check '## Running a program' demo/first.stet
-check '## Saving and restoring' demo/saving.stet
 check '### A pager' demo/pager.stet
+check '### A saver' demo/saving.stet
