@@ -179,7 +179,7 @@ Of saving and restoring:
 - `Machine.restore` never panics, whatever the numbers. It refuses just what's in the table of errors, and names the first part that's wrong. Otherwise the machine has just the parts that were given, so no waiting interrupt is lost, repeated or moved. All that's proved of a run holds for it too.
 - Up to cycle 2^62, any machine's parts are accepted, with the times in any order. The restored machine then runs just as the original does.
 - A memory that's built from another's `bytes`, `region_at` and `guard_at`, by `write`, `protect` and `set_guard`, has the same bytes, protection and guards.
-- No save can make the example's `put_together` panic. If it accepts one, each byte's protection and each page's guard is one that an entry of that save gives it.
+- No save can make the example saver's `put_together` panic. If it accepts one, each byte's protection and each page's guard is one that an entry of that save gives it.
 
 And around a run:
 - `move`, `pad`, `compare`, `search` and `translate` give the opcodes and fields in the table above.
@@ -194,8 +194,8 @@ The proofs are about calls that return, so they say nothing of one that panics i
 - That the definition, and the opcodes and fields that `decode` gives it, are what this page says. That includes what `:wait` itself does, and that a sleep with no interrupt waiting stops the run at once. Worked examples check the emulator, and so does a separate model that reads the bytes for itself (tests/model.tests). Random programs are compared with that, under a host that interrupts, pauses, adds and removes protection, and edits the memory and the registers. So are programs that sleep, programs that guard pages and handle their faults, and instructions with a protected or guarded byte at each edge of what they use.
 - That a whole block's result survives a handler that saves registers in memory, one that switches tasks, or a pager.
 - That the example pager never clears the first page, or any page twice, whenever interrupts come. Random tasks are compared with a model of what they should find (demo/pager.tests).
-- That the example of saving carries every part through plain numbers and back. Random programs are also restored that way before each run, and compared with the model.
-- That it refuses as damaged memory just the saves that are described above. Saves with random damage are checked against a plain version of that rule (demo/saving.tests).
+- That the example saver carries every part through plain numbers and back. Random programs are also restored that way before each run, and compared with the model.
+- That it refuses as damaged memory just the saves that [A saver](#a-saver) describes. Saves with random damage are checked against a plain version of that rule (demo/saving.tests).
 - That the tight loop does the usual work itself (machine.tests). Nothing is proved about speed.
 
 The largest sizes are tested in optimized builds:
