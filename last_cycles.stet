@@ -15,7 +15,6 @@ fn Machine.step_if_it_fits(edit self, until: Cycle) fails Stop {
   claim if succeeds { @processor().run(until) == start.run(until) }
   claim if succeeds { old @cycles < @cycles < until + 4 }
 
-  proof unfold start.run(until)
   is_interrupt_due = @next_interrupt() is some(due) and due <= @cycles
   if is_interrupt_due or not @has_room(@step_cycles()) { return @spend(1) }
 
