@@ -39,7 +39,7 @@ test "an interrupt that's due comes before a fault, and a later one stays waitin
     :load(:byte, :r1, :r0, 512),
   ])
 
-  outcome = blockcore.run(program, [2, 9], 512)
+  outcome = blockcore.run(program, [2, 9], 512, until: 1000)
   machine = outcome.machine
   expect outcome.stop == :faulted(:protected(:read, 512)) and machine.cycles == 8
   expect machine.cpu.pc == 32 and machine.cpu.get(:r9) == 1
